@@ -1,0 +1,35 @@
+# Notes
+
+## Open questions
+- **Can a closed order be reopened?** The brief says that no late change alters the pizzas, so here
+  closing is final, even for an organizer. If the pizzeria has run out of something, start a new order.
+- **What is half of a pizza with an odd number of slices?** The app asks for an even number.
+- **Who is in the club?** The brief doesn't say. One server is one club. Anyone can make an account,
+  and then waits for an organizer to let them in, so a stranger can't order at the club's expense.
+
+## Rules that always hold
+1. You get exactly as many slices as you asked for.
+2. Every slice that you get has a topping that you ticked.
+3. Each half gets the topping that covers the most slices still wanted.
+4. Every slice that's ordered is either one person's or shown as spare.
+5. Once an order is closed, its pizzas, its menu and its answers never change.
+6. Nobody else can choose your slices or tick a topping for you.
+7. Only an organizer starts, edits, cancels or closes an order.
+8. Nobody's answer is left without a topping that's on the menu.
+9. Only you and the organizers can read your list of ticks. Other members see what you're getting,
+   and may guess more from how the pizzas change.
+10. Someone who hasn't been let in sees no orders and can't answer one.
+
+| Who | May see | May do |
+|-|-|-|
+| A visitor | The sign-in form | Make an account, sign in, reset a password |
+| Someone waiting | Their own name | Change their password |
+| A member | Every order, its pizzas and who eats what | Answer an open order for themselves and their guests, and change or withdraw those answers |
+| An organizer | Also everyone's ticks and email addresses, and who hasn't answered | Also start, edit, cancel and close any order, remove any answer from an open one, and invite, let in or disable members |
+| An admin | The same | Also give out roles, and demote or disable organizers and other admins |
+
+## Other rules
+- Of toppings that cover equally many slices, the one that's first on the menu is chosen.
+- A half's slices go first to the people who ticked the fewest of the menu's toppings.
+- Halves with the same topping are boxed as whole pizzas, and the rest as half-and-half. If one half
+  is left alone, it's ordered as a whole pizza, and the other half is spare.
