@@ -1,0 +1,14 @@
+// What an organizer offers. A form shows the message that follows each `where`.
+
+pub const max_toppings = 20
+
+// A topping is known by its name. So it can't be renamed into something that nobody ticked.
+pub type Topping = Text
+  where not it.is_blank() and it.char_count() <= 40, "Keep a topping's name to 40 characters."
+
+pub type Toppings = List<Topping> where 1 <= it.size <= max_toppings, "List from 1 to 20 toppings."
+
+pub type PizzaSize = Int
+  where 2 <= it <= 24 and it % 2 == 0, "Choose an even number up to 24, so a pizza can be halved."
+
+pub data Menu { toppings: Toppings, slices_per_pizza: PizzaSize = 8 }
