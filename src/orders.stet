@@ -1,9 +1,11 @@
 // What members read about the club's orders.
 import server/backend { User }
+import ./access
 import ./state { Details, State }
 
 pub data ListedOrder { key id: Text, details: Details }
 
-export query list(_user: User, db: State) -> List<ListedOrder> {
-  db.orders.all().reversed().map(row => ListedOrder { id: row.key(), details: row.value().details })
+export query list(user: User, db: State) -> List<ListedOrder> {
+  viewer = access.viewer(user)
+  access.orders(db, viewer).map(((id, order)) => ListedOrder { id, details: order.details })
 }

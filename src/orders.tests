@@ -1,14 +1,14 @@
-import test_tabs { open_tab }
+import test_tabs
 import server/scenarios
-import ./account { join_by_form }
 import ./main { play }
+import ./people { invited }
 
 test "a new club has no orders, and a sign-out clears every tab" with scenarios, test_tabs {
   play(() => {
-    tab = open_tab("/")
-    join_by_form(tab, "ann")
+    (ann, _) = invited("Ann")
+    tab = ann.open_tab("/")
     expect tab.is_visible("No order is open right now.")
-    open_tab("/").click("Sign out")
+    ann.open_tab("/").click("Sign out")
     expect tab.is_visible("Sign in") and not tab.is_visible("No order is open right now.")
   })
 }

@@ -1,8 +1,9 @@
 // The page. Each screen is a view with an address. To add one, write it in a file of its own and
 // import that file here.
 import calls { CallError }
+import router
 import site
-import ./layout { Doorway }
+import ./layout { Layout }
 import ./account_screen
 import ./home_screen
 import ./people_screen
@@ -14,12 +15,14 @@ const config = site.Config {}
 
 // This takes a screen's place if there's no such address, or if a query that the screen awaits is
 // refused.
-view ErrorPage(error: CallError) at else in Doorway {
+view ErrorPage(error: CallError) at else in Layout {
   // If a session has just ended, the layout is already offering a sign-in.
   if error.kind is :signed_out and not Server.session_ended {
-    <SignInForm/>
+    <main class="flow narrow"><SignInForm/></main>
   } else {
-    <h1>{error.message}</h1>
-    <a href="/">"Go to the orders"</a>
+    <div class="empty">
+      <h1>{error.message}</h1>
+      if not router.segments().is_empty() { <a href="/">"Go to the orders"</a> }
+    </div>
   }
 }

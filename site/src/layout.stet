@@ -20,7 +20,7 @@ pub view Layout(children: view()) {
 // Goes around the screens that need an account.
 pub view Shell(children: view()) in Layout {
   live name = await Server.account.my_name()
-  live is_staff = await Server.account.is_staff()
+  live is_organizer = await Server.account.is_organizer()
   live section = router.segments().first() else "orders"
 
   task live { await Server.follow_changes() }
@@ -32,7 +32,7 @@ pub view Shell(children: view()) in Layout {
         <a href="/" aria-current={if @section == "orders" { "page" }}>
           <Icon name={icons.receipt_text}/>"Orders"
         </a>
-        if @is_staff {
+        if @is_organizer {
           <a href="/people" aria-current={if @section == "people" { "page" }}>
             <Icon name={icons.users}/>"People"
           </a>

@@ -1,0 +1,24 @@
+// Who may see and do what. Queries and mutations get their rows from these functions, and don't
+// test the user themselves.
+import calls
+import server/backend { User }
+import ./roles { Role }
+import ./state { Order, State }
+
+// A caller who has been let in. Only this module can make one, so a query can't skip the test.
+pub check Viewer { pub readonly id: Text, pub readonly is_organizer: Bool }
+
+pub fn viewer(user: User) -> Viewer {
+  claim succeeds == (user.role > Role.waiting.rank())
+
+  if user.role < Role.member.rank() {
+    fail calls.forbidden("You've joined. Now ask an organizer to let you in.")
+  }
+
+  Viewer { id: user.id, is_organizer: user.role >= Role.organizer.rank() }
+}
+
+// The club's orders and their ids, newest first.
+pub fn orders(db: State, _viewer: Viewer) -> List<(Text, Order)> {
+  db.orders.all().reversed().to_list()
+}
