@@ -5,7 +5,7 @@ fn built(wants: [Want]) -> List<Text> {
   build(test_menu, 4, wants).map(half => "{half.topping}: {half.eater_ids.join(" ")}")
 }
 
-fn wanting(eater_id: Str, slices: u8, toppings: List<Text>) -> Want {
+pub fn wanting(eater_id: Str, slices: u8, toppings: List<Text>) -> Want {
   Want { eater_id, slices, toppings }
 }
 
