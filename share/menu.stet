@@ -1,4 +1,5 @@
-// What an organizer offers. A form shows the message that follows each `where`.
+// What an organizer offers, and what people choose from it. A form shows the message that follows
+// each `where`.
 
 pub const max_toppings = 20
 
@@ -12,3 +13,18 @@ pub type PizzaSize = Int
   where 2 <= it <= 24 and it % 2 == 0, "Choose an even number up to 24, so a pizza can be halved."
 
 pub data Menu { toppings: Toppings, slices_per_pizza: PizzaSize = 8 }
+
+pub const max_slices = 24
+
+pub type SliceCount = Int where 1 <= it <= max_slices, "Ask for 1 to 24 slices."
+
+pub type Ticks = List<Topping> where it.size >= 1, "Tick at least one topping."
+
+// What one person asks for.
+pub data Choice { slices: SliceCount = 2, toppings: Ticks }
+
+pub fn Choice.fits(self, menu: Menu) -> Bool {
+  claim result == any topping in menu.toppings { @toppings.has(topping) }
+
+  @toppings.any(topping => menu.toppings.has(topping))
+}

@@ -2,8 +2,9 @@
 // test the user themselves.
 import calls
 import server/backend { User }
+import ./records { Order }
 import ./roles { Role }
-import ./state { Order, State }
+import ./state { State }
 
 // A caller who has been let in. Only this module can make one, so a query can't skip the test.
 pub check Viewer { pub readonly id: Text, pub readonly is_organizer: Bool }

@@ -1,7 +1,8 @@
 // What members read about the club's orders.
 import server/backend { User }
 import ./access
-import ./state { Details, State }
+import ./records { Details }
+import ./state { State }
 
 pub data ListedOrder { key id: Text, details: Details }
 

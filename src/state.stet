@@ -1,30 +1,25 @@
 // What the server saves, and the rules that it follows. Rows are held in memory, and each change is
 // synced to a log on disk before the reply is sent.
-import time
 import server/members
-import server/saved_state
+import server/private_rows { Private }
+import server/saved_state { Tx }
 import server/store
-import ../share/menu { Menu }
+import ../share/menu { Choice }
+import ./audit
+import ./records { Answer, Closing, Name, Order }
 import ./roles { Role }
-
-// A form shows the message that follows each `where`.
-pub type UserName = Text
-  where not it.is_blank() and it.char_count() <= 100, "Enter a name of up to 100 characters."
-
-pub type Title = Text
-  where not it.is_blank() and it.char_count() <= 80, "Name the night, in up to 80 characters."
-
-pub type Note = Text where it.char_count() <= 300, "Keep this to 300 characters."
-
-// What an organizer fills in. `pizzeria` is whatever helps them to call it.
-pub data Details { title: Title, date: time.Date, menu: Menu, pizzeria: Note = "", note: Note = "" }
-
-pub data Order { organizer_id: Text, details: Details }
 
 pub type State {
   // By user id. Show these to others, and not email addresses.
-  pub names: store.Table<Text, UserName> = store.Table(),
-  pub orders: store.Table<Text, Order> = store.Table(),  // by id
+  pub names: store.Table<Text, Name> = store.Table(),
+  pub orders: store.Table<Text, Order> = store.Table(),
+
+  // By order id and eater id, which is a member's own or one that's made up for a guest. What
+  // someone won't eat can tell of their health or their faith, so these are private.
+  pub answers: store.Table<(Text, Text), Private<Answer>> = store.Table(),
+
+  // By order id. An order is open until it has a row here.
+  pub closings: store.Table<Text, Closing> = store.Table(),
 }
 
 pub State is store.Tables
@@ -49,17 +44,89 @@ pub State is saved_state.Stored {
 
   // This runs after every change, whichever mutation, job or sign-up made it. If a rule is broken,
   // nothing is saved.
-  fn rules(before: State, after: State, edit tx: saved_state.Tx) {
-    State { names, orders } = after
+  fn rules(before: State, after: State, edit tx: Tx) {
+    // A new table won't compile until it's listed here, as a reminder to give it rules.
+    State { names: _, orders: _, answers: _, closings: _ } = after
 
-    only_own_name = names.all_changes(before.names, (member_id, _, _) => member_id == tx.user_id)
-    tx.guard_rule(
-      "only an organizer can set someone else's name",
-      only_own_name or tx.role >= Role.organizer.rank(),
-    )
-
-    only_organizers =
-      orders.all_changes(before.orders, (_, _, _) => tx.role >= Role.organizer.rank())
-    tx.guard_rule("only an organizer starts, edits or cancels an order", only_organizers)
+    rules_of_who_may(before, after, edit tx)
+    rules_of_closing(before, after, edit tx)
+    rules_of_serving(before, after, edit tx)
   }
+
+  fn invariants(before: State, after: State, edit checks: saved_state.Checks) {
+    State { orders, answers, .. } = after
+    has_order = answers.all_changes(
+      before.answers,
+      (key, _, answer) => answer is none or orders.has(key.0),
+    )
+      and orders.all_changes(
+        before.orders,
+        (id, _, order) => order is not none or answers.count_under(id) == 0,
+      )
+    checks.guard_rule("every answer belongs to an order", has_order)
+  }
+}
+
+fn rules_of_who_may(before: State, after: State, edit tx: Tx) {
+  is_member = tx.role >= Role.member.rank()
+  is_organizer = tx.role >= Role.organizer.rank()
+
+  only_own_name = after.names.all_changes(before.names, (id, _, _) => id == tx.user_id)
+  tx.guard_rule("only an organizer can set someone else's name", only_own_name or is_organizer)
+
+  only_organizers = after.orders.all_changes(before.orders, (_, _, _) => is_organizer)
+    and after.closings.all_changes(before.closings, (_, _, _) => is_organizer)
+  kept_only_organizers =
+    tx.keeps_rule("only an organizer starts, edits, cancels or closes an order", only_organizers)
+  proved require kept_only_organizers
+
+  only_own_answers = after.answers.all_changes(before.answers, (_, old_answer, new_answer) => {
+    was_theirs = old_answer is none or old_answer?.owner == tx.user_id
+    saved = new_answer else return was_theirs or is_organizer
+    is_member and was_theirs and saved.owner == tx.user_id
+  })
+
+  kept_only_own_answers = tx.keeps_rule(
+    "only you choose your slices, though an organizer can remove them",
+    only_own_answers,
+  )
+  proved require kept_only_own_answers
+}
+
+fn rules_of_closing(before: State, after: State, edit tx: Tx) {
+  is_final = after.closings.all_old_rows(before.closings, _ => false)
+    and after.orders.all_changes(before.orders, (id, _, _) => not after.closings.has(id))
+    and after.answers.all_changes(before.answers, (key, _, _) => not after.closings.has(key.0))
+  kept_is_final = tx.keeps_rule("a closed order never changes", is_final)
+  proved require kept_is_final
+}
+
+fn rules_of_serving(before: State, after: State, edit tx: Tx) {
+  can_all_eat = after.orders.all_changes(before.orders, (id, _, _) => after.can_all_eat(id))
+    and after.answers.all_changes(before.answers, (key, _, _) => after.can_all_eat(key.0))
+  tx.guard_rule("every answer has a topping that's on the menu", can_all_eat)
+
+  are_all_served = after.closings.all_changes(before.closings, (id, _, new_closing) => {
+    closing = new_closing else return true
+    order = after.orders.get(id) else return false
+    audit.serves_everyone(closing.pizzas, order.details.menu, after.choices(id))
+  })
+
+  tx.guard_rule("an order closes with exactly the slices that were asked for", are_all_served)
+}
+
+fn State.can_all_eat(self, order_id: Str) -> Bool {
+  order = @orders.get(order_id) else return true
+  @choices(order_id).all((_, choice) => choice.fits(order.details.menu))
+}
+
+// Everyone's choices, by eater id. The claim in main.stet keeps this for the rules alone.
+fn State.choices(self, order_id: Str) -> Map<Text, Choice> {
+  var choices = Map<Text, Choice>()
+  for (key, stored) in @answers.all().under(order_id).to_list() {
+    answer = stored.read(private_rows.read_as(stored.owner)) else panic("its owner can read it")
+    choices[key.1] = answer.choice
+  }
+
+  choices
 }

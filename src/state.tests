@@ -1,30 +1,126 @@
-// These tests break each rule in `State.rules` on purpose. The mutations never do, so nothing else
-// would notice if a rule were weakened or removed.
+// These tests break each rule on purpose. The mutations never do, so nothing else would notice if a
+// rule were weakened or removed.
+import time
+import ../share/menu { Menu, Topping }
+import ./halves { Half }
+import ./pizzas { Pizza }
+import ./records { Details }
 
-pub fn game_night(toppings: [Str] = ["Cheese", "Ham", "Olive"]) -> Details {
+pub fn game_night(toppings: List<Topping> = ["Cheese", "Ham", "Olive"]) -> Details {
   date = time.Date.parse("2027-03-05") else panic("that's a date")
-  Details { title: "Game night", date, menu: Menu { toppings: toppings.map(name => Text(name)) } }
+  Details { title: "Game night", date, menu: Menu { toppings } }
 }
 
-// Returns whether the rules let `user_id` make this edit, starting from a State that has one order.
-fn is_allowed(user_id: Str, role: Int = 0, make_edit: fn(edit State)) -> Bool {
-  var before = State {}
-  before.orders.insert("open", Order { organizer_id: "olga", details: game_night() })
-  var after = copy before, tx = saved_state.fake_tx(user_id, Moment.epoch(), role)
+fn order_of(toppings: List<Topping>) -> Order {
+  Order { organizer_id: "olga", details: game_night(toppings) }
+}
+
+fn answer_by(owner: Str, slices: Int = 2, topping: Text = "Ham") -> Private<Answer> {
+  Private(owner, Answer { choice: Choice { slices, toppings: [topping] } })
+}
+
+fn closing_with(topping: Str, eater_ids: List<Text>) -> Closing {
+  pizza = Pizza { left: Half { topping, eater_ids }, right: Half { topping } }
+  Closing { organizer_id: "olga", at: Moment.epoch(), pizzas: [pizza] }
+}
+
+// Ann wants two slices of ham from each of two orders, whose ids are "open" and "closed".
+fn sample_state() -> State {
+  var sample = State {}
+  for id in ["open", "closed"] {
+    sample.orders.insert(id, order_of(["Ham", "Olive"]))
+    sample.answers.insert((id, "ann"), answer_by("ann"))
+  }
+
+  sample.closings.insert("closed", closing_with("Ham", ["ann", "ann"]))
+  sample
+}
+
+table role_of(user_id: Str) -> Role {
+  "olga" => :organizer
+  "mal"  => :waiting
+  else   => :member
+}
+
+fn is_allowed(user_id: Str, make_edit: fn(edit State)) -> Bool {
+  before = sample_state()
+  var after = copy before
+  var tx = saved_state.fake_tx(user_id, Moment.epoch(), role_of(user_id).rank())
   make_edit(edit after)
   saved_state.run_rules(before, after, edit tx)
-  tx.broken_rule is none  // It's an Error, whose text() is the rule's message, or else its name.
+  tx.broken_rule is none
 }
 
 test "only an organizer can set someone else's name" {
-  expect is_allowed("ann", current => current.names.put("ann", "Ann"))
-  expect not is_allowed("bo", current => current.names.put("ann", "Ann"))
-  expect is_allowed("bo", Role.organizer.rank(), current => current.names.put("ann", "Ann"))
+  expect is_allowed(each("ann", "olga"), db => db.names.put("ann", "Ann"))
+  expect not is_allowed("bo", db => db.names.put("ann", "Ann"))
 }
 
-test "only an organizer starts, edits or cancels an order" {
-  (id, order) = (each("open", "new"), Order { organizer_id: "ann", details: game_night(["Corn"]) })
-  expect is_allowed("ann", Role.organizer.rank(), current => current.orders.put(id, order))
-  expect not is_allowed("ann", current => current.orders.put(id, order))
-  expect not is_allowed("ann", current => current.orders.remove("open"))
+test "only an organizer starts, edits, cancels or closes an order" {
+  (user_id, may) = each(("olga", true), ("ann", false))
+  expect is_allowed(user_id, db => db.orders.put(each("new", "open"), order_of(["Ham"]))) == may
+  expect is_allowed(user_id, db => db.closings.put("open", closing_with("Ham", ["ann", "ann"])))
+    == may
+  expect may == is_allowed(user_id, db => {
+    db.orders.remove("open")
+    db.answers.remove(("open", "ann"))
+  })
+}
+
+test "only you choose your slices, though an organizer can remove them" {
+  expect is_allowed("ann", db => db.answers.put(("open", "ann"), answer_by("ann", 3)))
+  expect is_allowed(each("ann", "olga"), db => db.answers.remove(("open", "ann")))
+  other = each("bo", "olga")
+  expect not is_allowed(
+    other,
+    db => db.answers.put(("open", "ann"), answer_by(each("ann", other), 3)),
+  )
+  expect not is_allowed(other, db => db.answers.put(("open", "cy"), answer_by("cy")))
+  expect not is_allowed("bo", db => db.answers.remove(("open", "ann")))
+  expect not is_allowed("mal", db => db.answers.put(("open", "mal"), answer_by("mal")))
+}
+
+test "a closed order never changes" {
+  expect not is_allowed(
+    "ann",
+    db => db.answers.put(("closed", each("ann", "guest")), answer_by("ann", 3)),
+  )
+  expect not is_allowed(each("ann", "olga"), db => db.answers.remove(("closed", "ann")))
+  expect not is_allowed("olga", db => db.orders.put("closed", order_of(["Ham"])))
+  expect not is_allowed("olga", db => db.closings.remove("closed"))
+  expect not is_allowed("olga", db => {
+    _ = db.closings.update(
+      "closed",
+      closing => closing.pizzas.append(closing_with("Olive", []).pizzas),
+    )
+  })
+}
+
+test "every answer has a topping that's on the menu" {
+  expect not is_allowed("bo", db => db.answers.put(("open", "bo"), answer_by("bo", 1, "Tuna")))
+  expect not is_allowed("olga", db => db.orders.put("open", order_of(["Olive"])))
+}
+
+test "an order closes with exactly the slices that were asked for" {
+  wrong = each(
+    closing_with("Ham", []),
+    closing_with("Ham", ["ann"]),
+    closing_with("Ham", ["ann", "ann", "ann"]),
+    closing_with("Ham", ["ann", "ann", "bo"]),
+    closing_with("Olive", ["ann", "ann"]),
+  )
+  expect not is_allowed("olga", db => db.closings.put("open", wrong))
+}
+
+test "a half can't hold more slices than it has" {
+  var choices = Map<Text, Choice>()
+  choices["ann"] = Choice { slices: 2, toppings: ["Ham"] }
+  (slices_per_pizza, fits) = each((2, false), (4, true))
+  menu = Menu { toppings: ["Ham"], slices_per_pizza }
+  expect audit.serves_everyone(closing_with("Ham", ["ann", "ann"]).pizzas, menu, choices) == fits
+}
+
+test "every answer belongs to an order" {
+  expect not is_allowed("ann", db => db.answers.put(("missing", "ann"), answer_by("ann")))
+  expect not is_allowed("olga", db => db.orders.remove("open"))
 }

@@ -1,0 +1,23 @@
+// The rows that the server saves. A form shows the message that follows each `where`.
+import time
+import ../share/menu { Choice, Menu }
+import ./pizzas { Pizza }
+
+pub type Name = Text
+  where not it.is_blank() and it.char_count() <= 100, "Enter a name of up to 100 characters."
+
+pub type Title = Text
+  where not it.is_blank() and it.char_count() <= 80, "Name the night, in up to 80 characters."
+
+pub type Note = Text where it.char_count() <= 300, "Keep this to 300 characters."
+
+// What an organizer fills in. `pizzeria` is whatever helps them to call it.
+pub data Details { title: Title, date: time.Date, menu: Menu, pizzeria: Note = "", note: Note = "" }
+
+pub data Order { organizer_id: Text, details: Details }
+
+// An answer belongs to the member who gave it, and is for them unless it names a guest.
+pub data Answer { choice: Choice, guest_name: Name? = none }
+
+// The pizzas are saved as an order closes, so that not even a new way of planning can alter them.
+pub data Closing { organizer_id: Text, at: Moment, pizzas: List<Pizza> }
