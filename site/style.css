@@ -12,3 +12,6 @@
 .sign-in-again > .row { order: -1 }
 .sign-in-again::backdrop { background: var(--background) }
 fieldset[name=code] { display: contents }
+
+.setup { width: 100%; max-width: 40rem; margin-inline: auto; --column-width: 10rem }
+.toppings-field { display: grid; gap: 0.5rem; --gap: 0.375rem }

@@ -19,7 +19,22 @@ pub fn viewer(user: User) -> Viewer {
   Viewer { id: user.id, is_organizer: user.role >= Role.organizer.rank() }
 }
 
-// The club's orders and their ids, newest first.
-pub fn orders(db: State, _viewer: Viewer) -> List<(Text, Order)> {
-  db.orders.all().reversed().to_list()
+pub fn organizer(user: User) -> Viewer {
+  claim succeeds == (user.role >= Role.organizer.rank())
+
+  caller = viewer(user)
+  if not caller.is_organizer { fail calls.forbidden("Only an organizer can do that.") }
+  caller
+}
+
+// ## Orders
+// Every member may read every order.
+
+// The newest orders and their ids, newest first.
+pub fn orders(db: State, _viewer: Viewer, limit: Size) -> List<(Text, Order)> {
+  db.orders.all().reversed().limit(limit).to_list()
+}
+
+pub fn order(db: State, _viewer: Viewer, id: Str) -> Order {
+  db.orders.get(id) else fail calls.not_found("There's no such order. It may have been canceled.")
 }

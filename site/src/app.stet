@@ -6,8 +6,10 @@ import site
 import ./layout { Layout }
 import ./account_screen
 import ./home_screen
+import ./order_screen
 import ./people_screen
 import ./reset_screens
+import ./setup_screens
 import ./sign_in { SignInForm }
 
 // The page's settings, which an ordinary app leaves as they are.
