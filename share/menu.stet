@@ -28,3 +28,13 @@ pub fn Choice.fits(self, menu: Menu) -> Bool {
 
   @toppings.any(topping => menu.toppings.has(topping))
 }
+
+// Keeps just the ticks that are on the menu, in its order. Returns none if that leaves nothing.
+pub fn Choice.limited_to(self, menu: Menu) -> Choice? {
+  claim if result is some(kept) {
+    kept.slices == @slices and every topping in kept.toppings { @toppings.has(topping) }
+  }
+
+  toppings = try Ticks.of(menu.toppings.filter(topping => @toppings.has(topping)))
+  Choice { slices: @slices, toppings }
+}

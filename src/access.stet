@@ -2,7 +2,10 @@
 // test the user themselves.
 import calls
 import server/backend { User }
-import ./records { Order }
+import server/private_rows { Private }
+import ../share/menu { Choice }
+import ./account
+import ./records { Answer, Order }
 import ./roles { Role }
 import ./state { State }
 
@@ -37,4 +40,69 @@ pub fn orders(db: State, _viewer: Viewer, limit: Size) -> List<(Text, Order)> {
 
 pub fn order(db: State, _viewer: Viewer, id: Str) -> Order {
   db.orders.get(id) else fail calls.not_found("There's no such order. It may have been canceled.")
+}
+
+pub fn open_order(db: State, viewer: Viewer, id: Str) -> Order {
+  claim succeeds == (db.orders.has(id) and not db.closings.has(id))
+
+  if db.closings.has(id) {
+    fail calls.invalid("This order has been closed, so it can't be changed any more.")
+  }
+
+  order(db, viewer, id)
+}
+
+// ## Answers
+
+pub type AnswerAction = read_ticks | change | remove
+
+table may(action: AnswerAction, is_owner: Bool, is_organizer: Bool) -> Bool {
+  _                      | true | _    => true
+  :read_ticks or :remove | _    | true => true
+  _                      | _    | _    => false
+}
+
+// What one viewer may know of an answer.
+pub data Eater {
+  key id: Text,
+  name: Text,
+  host: Text?,  // For a guest, this names the member who brought them.
+  slices: Int,
+  choice: Choice?,  // This is none if the viewer may not read their ticks.
+  is_mine: Bool,
+  may_remove: Bool,
+}
+
+pub fn show_answer(db: State, viewer: Viewer, id: Str, stored: Private<Answer>) -> Eater {
+  claim (result.choice is not none) == (stored.owner == viewer.id or viewer.is_organizer)
+
+  answer = stored.read(private_rows.read_as(stored.owner)) else panic("its owner can read it")
+  (owner, is_mine) = (account.name_of(db, stored.owner), stored.owner == viewer.id)
+  Eater {
+    id,
+    name: answer.guest_name else owner,
+    host: if answer.guest_name is none { none } else { owner },
+    slices: answer.choice.slices,
+    choice: if may(:read_ticks, is_mine, viewer.is_organizer) { answer.choice } else { none },
+    is_mine,
+    may_remove: may(:remove, is_mine, viewer.is_organizer),
+  }
+}
+
+pub fn eaters(db: State, viewer: Viewer, order_id: Str) -> List<Eater> {
+  db.answers.all().under(order_id).map(row => show_answer(db, viewer, row.key().1, row.value()))
+}
+
+pub fn eater(db: State, viewer: Viewer, order_id: Str, id: Str) -> Eater? {
+  show_answer(db, viewer, id, try db.answers.get((order_id, id)))
+}
+
+// The same, but fails unless the viewer may do `action` to their answer.
+pub fn eater_to(action: AnswerAction, db: State, viewer: Viewer, order_id: Str, id: Str) -> Eater? {
+  stored = try db.answers.get((order_id, id))
+  if not may(action, stored.owner == viewer.id, viewer.is_organizer) {
+    fail calls.forbidden("Those are someone else's slices.")
+  }
+
+  show_answer(db, viewer, id, stored)
 }

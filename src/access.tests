@@ -2,10 +2,9 @@ import server/access_test { Customer }
 import server/scenarios { anonymous }
 import server/two_worlds
 import ./account { joined, signed_in }
-import ./club { member, start_order }
+import ./club { ask, first_choice, member, start_order }
 import ./main { play }
 import ./people { invited }
-import ./orders
 
 // This fails if someone can use what their role doesn't allow. It finds each export by itself. The
 // club's orders are meant for all of its members, so those are listed as shared.
@@ -15,6 +14,7 @@ test "each route keeps users apart" with scenarios {
     :shared("/_calls/account/join"),
     :shared("/_calls/reset/*"),
     :shared("/_calls/orders/*"),
+    :shared_input("/_calls/answers/*", "order_id"),
   ])
 }
 
@@ -30,6 +30,31 @@ test "only organizers can tell what a member's email address is" with scenarios 
       () => admin.post_call(Server.people.invite("Ann", "ann@example.com", :member)),
       () => admin.post_call(Server.people.invite("Ann", "amy@example.com", :member)),
     )
+  })
+}
+
+test "a member can't read someone else's ticks" with scenarios {
+  set_time_limit(5m)
+  two_worlds.run(play, worlds => {
+    (id, ann, bo) = (start_order(signed_in("admin")), member("Ann"), member("Bo"))
+    _ = worlds.secretly_either(
+      owner: ann,
+      outsiders: [bo],
+      () => ann.post_call(first_choice(id, 2, ["Cheese", "Ham"])),
+      () => ann.post_call(first_choice(id, 2, ["Cheese", "Olive"])),
+    )
+    ask(bo, id, 1, ["Cheese"])
+  })
+}
+
+test "someone who hasn't been let in can't tell that anyone has answered" with scenarios {
+  set_time_limit(5m)
+  two_worlds.run(play, worlds => {
+    (id, ann) = (start_order(signed_in("admin")), member("Ann"))
+    outsiders = [joined("Mal"), anonymous()]
+    _ = worlds.secretly(owner: ann, outsiders: outsiders, () => ann.post_call(first_choice(id, 2, [
+      "Ham",
+    ])))
   })
 }
 
@@ -50,7 +75,8 @@ fn set_up_users(name: Str) -> Customer {
   expect signed_out.post("/_calls/sign_out", "").status() == 204
   ((clerk, _), (leaver, leaver_id)) =
     (invited("clerk-{name}", :organizer), invited("left-{name}", :organizer))
-  _ = user.send(Server.orders.one(start_order(clerk)))
+  order_id = start_order(clerk)
+  for eater in [copy user, copy leaver] { ask(eater, order_id, 2, ["Ham"]) }
   Customer {
     people: [user],
     staff: [copy admin, copy clerk],  // They may see every user's data.

@@ -1,6 +1,6 @@
 // What members read about the club's orders.
 import server/backend { User }
-import ./access
+import ./access { Eater }
 import ./account
 import ./records { Details }
 import ./state { State }
@@ -13,9 +13,15 @@ export query list(user: User, db: State) -> List<ListedOrder> {
     .map(((id, order)) => ListedOrder { id, details: order.details })
 }
 
-pub data OrderPage { id: Text, details: Details, organizer: Text }
+pub data OrderPage { id: Text, details: Details, organizer: Text, eaters: List<Eater> }
 
 export query one(user: User, db: State, id: Text) -> OrderPage {
-  order = access.order(db, access.viewer(user), id)
-  OrderPage { id, details: order.details, organizer: account.name_of(db, order.organizer_id) }
+  viewer = access.viewer(user)
+  order = access.order(db, viewer, id)
+  OrderPage {
+    id,
+    details: order.details,
+    organizer: account.name_of(db, order.organizer_id),
+    eaters: access.eaters(db, viewer, id),
+  }
 }
