@@ -48,9 +48,31 @@ pub State is saved_state.Stored {
     // A new table won't compile until it's listed here, as a reminder to give it rules.
     State { names: _, orders: _, answers: _, closings: _ } = after
 
-    rules_of_who_may(before, after, edit tx)
-    rules_of_closing(before, after, edit tx)
-    rules_of_serving(before, after, edit tx)
+    tx.guard_rule(
+      "only an organizer can set someone else's name",
+      may_change_names(before, after, tx),
+    )
+
+    kept_orders = tx.keeps_rule(
+      "only an organizer starts, edits, cancels or closes an order",
+      may_change_orders(before, after, tx),
+    )
+    proved require kept_orders
+
+    kept_answers = tx.keeps_rule(
+      "only you choose your slices, though an organizer can remove them",
+      may_change_answers(before, after, tx),
+    )
+    proved require kept_answers
+
+    kept_closed = tx.keeps_rule("a closed order never changes", leaves_closed_orders(before, after))
+    proved require kept_closed
+
+    tx.guard_rule("every answer has a topping that's on the menu", leaves_nobody_out(before, after))
+    tx.guard_rule(
+      "an order closes with exactly the slices that were asked for",
+      closes_in_full(before, after),
+    )
   }
 
   fn invariants(before: State, after: State, edit checks: saved_state.Checks) {
@@ -67,52 +89,45 @@ pub State is saved_state.Stored {
   }
 }
 
-fn rules_of_who_may(before: State, after: State, edit tx: Tx) {
-  is_member = tx.role >= Role.member.rank()
-  is_organizer = tx.role >= Role.organizer.rank()
+fn is_by(tx: Tx, role: Role) -> Bool { tx.role >= role.rank() }
 
-  only_own_name = after.names.all_changes(before.names, (id, _, _) => id == tx.user_id)
-  tx.guard_rule("only an organizer can set someone else's name", only_own_name or is_organizer)
+fn may_change_names(before: State, after: State, tx: Tx) -> Bool {
+  after.names.all_changes(before.names, (id, _, _) => id == tx.user_id or is_by(tx, :organizer))
+}
 
-  only_organizers = after.orders.all_changes(before.orders, (_, _, _) => is_organizer)
-    and after.closings.all_changes(before.closings, (_, _, _) => is_organizer)
-  kept_only_organizers =
-    tx.keeps_rule("only an organizer starts, edits, cancels or closes an order", only_organizers)
-  proved require kept_only_organizers
+fn may_change_orders(before: State, after: State, tx: Tx) -> Bool {
+  after.orders.all_changes(before.orders, (_, _, _) => is_by(tx, :organizer))
+    and after.closings.all_changes(before.closings, (_, _, _) => is_by(tx, :organizer))
+}
 
-  only_own_answers = after.answers.all_changes(before.answers, (_, old_answer, new_answer) => {
+fn may_change_answers(before: State, after: State, tx: Tx) -> Bool {
+  after.answers.all_changes(before.answers, (_, old_answer, new_answer) => {
     was_theirs = old_answer is none or old_answer?.owner == tx.user_id
-    saved = new_answer else return was_theirs or is_organizer
-    is_member and was_theirs and saved.owner == tx.user_id
+    saved = new_answer else return was_theirs or is_by(tx, :organizer)
+    was_theirs and saved.owner == tx.user_id and is_by(tx, :member)
   })
-
-  kept_only_own_answers = tx.keeps_rule(
-    "only you choose your slices, though an organizer can remove them",
-    only_own_answers,
-  )
-  proved require kept_only_own_answers
 }
 
-fn rules_of_closing(before: State, after: State, edit tx: Tx) {
-  is_final = after.closings.all_old_rows(before.closings, _ => false)
-    and after.orders.all_changes(before.orders, (id, _, _) => not after.closings.has(id))
+fn leaves_closed_orders(before: State, after: State) -> Bool {
+  after.closings.all_old_rows(before.closings, _ => false)
+    and after.orders.all_changes(
+      before.orders,
+      (id, old_order, _) => old_order is none or not after.closings.has(id),
+    )
     and after.answers.all_changes(before.answers, (key, _, _) => not after.closings.has(key.0))
-  kept_is_final = tx.keeps_rule("a closed order never changes", is_final)
-  proved require kept_is_final
 }
 
-fn rules_of_serving(before: State, after: State, edit tx: Tx) {
-  can_all_eat = after.orders.all_changes(before.orders, (id, _, _) => after.can_all_eat(id))
+fn leaves_nobody_out(before: State, after: State) -> Bool {
+  after.orders.all_changes(before.orders, (id, _, _) => after.can_all_eat(id))
     and after.answers.all_changes(before.answers, (key, _, _) => after.can_all_eat(key.0))
-  tx.guard_rule("every answer has a topping that's on the menu", can_all_eat)
+}
 
-  are_all_served = after.closings.all_changes(before.closings, (id, _, new_closing) => {
+fn closes_in_full(before: State, after: State) -> Bool {
+  after.closings.all_changes(before.closings, (id, _, new_closing) => {
     closing = new_closing else return true
     order = after.orders.get(id) else return false
     audit.serves_everyone(closing.pizzas, order.details.menu, after.choices(id))
   })
-
-  tx.guard_rule("an order closes with exactly the slices that were asked for", are_all_served)
 }
 
 fn State.can_all_eat(self, order_id: Str) -> Bool {
