@@ -5,6 +5,8 @@ import server/backend { User }
 import server/private_rows { Private }
 import ../share/menu { Choice }
 import ./account
+import ./halves { Want }
+import ./pizzas { Pizza }
 import ./records { Answer, Order }
 import ./roles { Role }
 import ./state { State }
@@ -105,4 +107,23 @@ pub fn eater_to(action: AnswerAction, db: State, viewer: Viewer, order_id: Str, 
   }
 
   show_answer(db, viewer, id, stored)
+}
+
+// ## Pizzas
+// Every member may see them. They're planned from everyone's ticks, which don't leave this
+// function.
+
+pub fn pizzas_of(db: State, viewer: Viewer, order_id: Str) -> List<Pizza> {
+  claim if succeeds and db.closings.row(order_id) is some(saved) { result == saved.pizzas }
+
+  menu = order(db, viewer, order_id).details.menu
+  if db.closings.get(order_id) is some(closing) { return closing.pizzas }
+
+  wants = db.answers.all().under(order_id).to_list().map(((key, stored)) => {
+    answer = stored.read(private_rows.read_as(stored.owner)) else panic("its owner can read it")
+    Choice { slices, toppings } = answer.choice
+    Want { eater_id: key.1, slices: u8(slices), toppings: toppings.map(name => Text(name)) }
+  })
+
+  pizzas.plan(menu, wants) catch _ { panic("the rules leave everyone a topping on the menu") }
 }

@@ -32,3 +32,21 @@ pub fn eater_named(viewer: TestClient, order_id: Str, name: Str) -> Eater {
   eaters = viewer.send(Server.orders.one(order_id)).eaters
   eaters.first_where(eater => eater.name == name) else panic("{name} hasn't answered")
 }
+
+pub data Night { id: Text, olga: TestClient, ann: TestClient, bo: TestClient, cy: TestClient }
+
+// An open order with three answers. Worked out by hand, its halves are these:
+// 1. Ham covers 8 slices, and goes to Ann, who is pickier than Bo.
+// 2. Olive covers 5 to ham's 4. Cy gets 2, and Bo 2.
+// 3. Ham covers the last 2, which are Ann's and Bo's.
+// So box 1 is a whole ham with 2 slices spare, and box 2 is a whole olive with 4.
+pub fn busy_night() -> Night {
+  (olga, ann, bo, cy) = (organizer(), member("Ann"), member("Bo"), member("Cy"))
+  id = start_order(olga)
+  ask(ann, id, 5, ["Ham"])
+  ask(bo, id, 3, ["Ham", "Olive"])
+  ask(cy, id, 2, ["Olive"])
+  Night { id, olga, ann, bo, cy }
+}
+
+pub fn Night.path(self) -> Text { "/orders/{@id}" }

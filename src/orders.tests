@@ -1,5 +1,6 @@
-import test_tabs
-import server/scenarios
+import test_tabs { css }
+import server/scenarios { becomes_true }
+import ./club { ask, busy_night, organizer, start_order }
 import ./main { play }
 import ./people { invited }
 
@@ -10,5 +11,31 @@ test "a new club has no orders, and a sign-out clears every tab" with scenarios,
     expect tab.is_visible("No order is open right now.")
     ann.open_tab("/").click("Sign out")
     expect tab.is_visible("Sign in") and not tab.is_visible("No order is open right now.")
+  })
+}
+
+test "an order that nobody has answered has no pizzas" with scenarios, test_tabs {
+  play(() => {
+    olga = organizer()
+    tab = olga.open_tab("/orders/{start_order(olga)}")
+    expect tab.texts(css(".stats dd")) == ["0", "0", "0", "0"]
+    expect tab.is_visible("The pizzas will appear here as people answer.")
+  })
+}
+
+test "the boxes show who eats from them, and follow other people's answers"
+    with scenarios, test_tabs {
+  play(() => {
+    night = busy_night()
+    tab = night.bo.open_tab(night.path())
+    expect tab.texts(css(".stats dd")) == ["2", "3", "10", "6"]
+    expect tab.texts(css(".box h3")) == ["Box 1 Whole Ham", "Box 2 Whole Olive"]
+    expect tab.texts(css(".shares")) == ["Ann 5 Bo 1 Spare 2", "Cy 2 Bo 2 Spare 4"]
+    expect tab.texts(css(".share.mine")) == ["Bo 1", "Bo 2"]
+
+    ask(night.olga, night.id, 1, ["Cheese"])
+    expect becomes_true(5s, () => tab.texts(css(".stats dd")) == ["2", "4", "11", "5"])
+    expect tab.texts(css(".box h3")) == ["Box 1 Whole Ham", "Box 2 Half Olive, half Cheese"]
+    expect tab.texts(css(".shares"))[1..] == ["Olive Cy 2 Bo 2", "Cheese Olga 1 Spare 3"]
   })
 }

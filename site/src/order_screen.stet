@@ -1,6 +1,7 @@
 // One order.
 import locale
 import ../../src/orders { OrderPage }
+import ./box_grid { BoxGrid }
 import ./layout { Shell }
 
 view OrderScreen(id: Text) at "/orders/{id}" in Shell {
@@ -8,6 +9,11 @@ view OrderScreen(id: Text) at "/orders/{id}" in Shell {
 
   <title>{@order.details.title}</title>
   <Heading order={@order}/>
+  <Totals order={@order}/>
+  if @order.boxes.is_empty() {
+    <p class="empty">"The pizzas will appear here as people answer."</p>
+  }
+  <BoxGrid boxes={@order.boxes}/>
 }
 
 view Heading(order: OrderPage) {
@@ -18,4 +24,13 @@ view Heading(order: OrderPage) {
     </hgroup>
   </header>
   if not order.details.note.is_blank() { <p class="note">{order.details.note}</p> }
+}
+
+view Totals(order: OrderPage) {
+  <dl class="stats">
+    <div><dt>"Pizzas"</dt><dd>{order.boxes.size}</dd></div>
+    <div><dt>"People"</dt><dd>{order.eaters.size}</dd></div>
+    <div><dt>"Slices"</dt><dd>{order.eaters.sum(eater => eater.slices)}</dd></div>
+    <div><dt>"Spare"</dt><dd>{order.boxes.sum(box => box.spare())}</dd></div>
+  </dl>
 }

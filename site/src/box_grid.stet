@@ -1,0 +1,28 @@
+// The order's boxes, each with who eats from it.
+import ../../share/boxes { PizzaBox, Side }
+
+pub view BoxGrid(boxes: List<PizzaBox>) {
+  <ul class="boxes">
+    for box in boxes {
+      <li class="box">
+        <h3><span class="box-number">"Box {box.number}"</span>" {box.name()}"</h3>
+        for part in box.parts() key part.topping {
+          <Shares side={part} names_topping={not box.is_whole()}/>
+        }
+      </li>
+    }
+  </ul>
+}
+
+view Shares(side: Side, names_topping: Bool) {
+  <p class="shares">
+    if names_topping { <strong>"{side.topping} "</strong> }
+    for (slice, count) in side.shares() key slice.eater_id {
+      <span class="share" class.mine={slice.is_mine}>"{slice.name} " <b>{count}</b></span>
+      " "
+    }
+    if side.spare > 0 {
+      <span class="share spare">"Spare " <b>{side.spare}</b></span>
+    }
+  </p>
+}
