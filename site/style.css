@@ -15,3 +15,18 @@ fieldset[name=code] { display: contents }
 
 .setup { width: 100%; max-width: 40rem; margin-inline: auto; --column-width: 10rem }
 .toppings-field { display: grid; gap: 0.5rem; --gap: 0.375rem }
+
+.order { display: grid; gap: 1.5rem; grid-template-columns: minmax(0, 1fr); align-items: start }
+@media (min-width: 56rem) { .order { gap: 2rem; grid-template-columns: 21rem minmax(0, 1fr) } }
+
+.box-number {
+  padding: 0.125rem 0.5rem;
+  border-radius: 0.375rem;
+  background: var(--foreground);
+  color: var(--background);
+  font: 600 0.8125rem var(--font-sans);
+  white-space: nowrap;
+}
+
+.portions { display: grid; gap: 0.5rem; margin: 0; padding: 0; list-style: none }
+.my-slices > .portions { font-size: 1.125rem }

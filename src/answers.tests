@@ -1,6 +1,7 @@
-import server/scenarios { anonymous, kill, start }
+import test_tabs { css }
+import server/scenarios { anonymous, kill, start, wait }
 import ./account { joined }
-import ./club { ask, eater_named, first_choice, member, organizer, start_order }
+import ./club { ask, busy_night, eater_named, first_choice, member, organizer, start_order }
 import ./main { play }
 import ./orders
 
@@ -53,5 +54,64 @@ test "an organizer can read and remove someone's ticks, and another member can't
     expect for_olga.choice?.toppings == ["Ham"] and for_olga.may_remove
     olga.send(Server.answers.remove(id, Seen.of(for_olga)))
     expect ann.send(Server.orders.one(id)).eaters.is_empty()
+  })
+}
+
+// ## Through the page
+
+test "a member counts themselves in, finds their boxes, and counts themselves out" with test_tabs {
+  play(() => {
+    night = busy_night()
+    tab = member("Di").open_tab(night.path())
+    tab.click("One slice more")
+    tab.click("Cheese")
+    tab.click("Count me in")
+    expect tab.is_visible("You're in for 3 slices")
+    expect tab.texts(css(".my-slices .portions li")) == ["Box 2 3 × Cheese"]
+
+    // The halves are now ham, olive, ham and cheese, and Di is last in line for each.
+    tab.click("Change my answer")
+    tab.click("Anything is fine")
+    tab.click("Save")
+    expect tab.texts(css(".my-slices .portions li")) == ["Box 1 2 × Ham", "Box 2 1 × Cheese"]
+    expect tab.has_text(css(".my-slices"), "You ticked Cheese, Ham, Olive.")
+
+    tab.click("Count me out")
+    expect tab.is_visible("Count me in") and tab.texts(css(".stats dd")) == ["2", "3", "10", "6"]
+  })
+}
+
+test "a mistake in an answer is explained" with test_tabs {
+  play(() => {
+    tab = member("Ann").open_tab("/orders/{start_order(organizer())}")
+    tab.click("Count me in")
+    expect tab.is_visible("Tick at least one topping.")
+    tab.click("Ham")
+    tab.type(css(".stepper input"), each("0", "25"))
+    tab.click("Count me in")
+    expect tab.is_visible("Ask for 1 to 24 slices.")
+  })
+}
+
+test "an answer is saved once, whatever the network does" with test_tabs {
+  play(() => {
+    tab = member("Ann").open_tab("/orders/{start_order(organizer())}")
+    tab.click("Ham")
+    tab.set_network(each(:lost_request(1), :lost_reply(1), :repeat(5s)))
+    tab.click("Count me in")
+    wait(45s)
+    expect tab.is_visible("You're in for 2 slices")
+    expect tab.texts(css(".stats dd")) == ["1", "1", "2", "6"]
+  })
+}
+
+test "last time's answer is offered, but doesn't count until it's sent" with test_tabs {
+  play(() => {
+    night = busy_night()
+    tab = night.bo.open_tab("/orders/{start_order(night.olga)}")
+    expect tab.is_checked("Ham") and tab.is_checked("Olive") and not tab.is_checked("Cheese")
+    expect tab.texts(css(".stats dd")) == ["0", "0", "0", "0"]
+    tab.click("Count me in")
+    expect tab.is_visible("You're in for 3 slices")
   })
 }

@@ -1,8 +1,8 @@
 // What members read about the club's orders.
 import server/backend { User }
 import ../share/boxes { PizzaBox, Side, Slice }
-import ../share/menu { Menu }
-import ./access { Eater }
+import ../share/menu { Choice, Menu }
+import ./access { Eater, Viewer }
 import ./account
 import ./halves { Half }
 import ./pizzas { Pizza }
@@ -23,6 +23,7 @@ pub data OrderPage {
   organizer: Text,
   eaters: List<Eater>,
   boxes: List<PizzaBox>,
+  usual: Choice?,
 }
 
 export query one(user: User, db: State, id: Text) -> OrderPage {
@@ -35,7 +36,19 @@ export query one(user: User, db: State, id: Text) -> OrderPage {
     organizer: account.name_of(db, order.organizer_id),
     eaters,
     boxes: boxed(access.pizzas_of(db, viewer, id), order.details.menu, eaters),
+    usual: usual_choice(db, viewer, order.details.menu),
   }
+}
+
+// The viewer's answer to the newest order that they've answered, as far as this menu has it.
+fn usual_choice(db: State, viewer: Viewer, menu: Menu) -> Choice? {
+  for (id, _) in access.orders(db, viewer, limit: 20) {
+    if access.eater(db, viewer, id, viewer.id)?.choice is some(last) {
+      return last.limited_to(menu)
+    }
+  }
+
+  none
 }
 
 fn boxed(planned: [Pizza], menu: Menu, eaters: [Eater]) -> List<PizzaBox> {

@@ -3,17 +3,23 @@ import locale
 import ../../src/orders { OrderPage }
 import ./box_grid { BoxGrid }
 import ./layout { Shell }
+import ./my_slices { MySlices }
 
 view OrderScreen(id: Text) at "/orders/{id}" in Shell {
   live order = await Server.orders.one(id)
 
   <title>{@order.details.title}</title>
   <Heading order={@order}/>
-  <Totals order={@order}/>
-  if @order.boxes.is_empty() {
-    <p class="empty">"The pizzas will appear here as people answer."</p>
-  }
-  <BoxGrid boxes={@order.boxes}/>
+  <div class="order">
+    <MySlices order={@order}/>
+    <div class="stack">
+      <Totals order={@order}/>
+      if @order.boxes.is_empty() {
+        <p class="empty">"The pizzas will appear here as people answer."</p>
+      }
+      <BoxGrid boxes={@order.boxes}/>
+    </div>
+  </div>
 }
 
 view Heading(order: OrderPage) {

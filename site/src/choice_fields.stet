@@ -1,0 +1,39 @@
+// The fields in which someone says how many slices they want, and what they'd eat.
+import editing { Draft }
+import icons { Icon }
+import ../../share/menu { Menu, SliceCount, Ticks, max_slices }
+
+pub view ToppingTicks(edit ticks: Draft<Ticks>, menu: Menu) {
+  <fieldset class="ticks" name="toppings">
+    <legend>"Tick every topping that would do"</legend>
+    for topping in menu.toppings {
+      <label>
+        <input type="checkbox" value={topping} checked={edit @ticks}/>
+        <span>{topping}</span>
+      </label>
+    }
+    <button type="button" class="link" on.click={@ticks.set(menu.toppings)}>
+      "Anything is fine"
+    </button>
+  </fieldset>
+}
+
+pub view SliceStepper(edit slices: Draft<SliceCount>) {
+  live count = @slices.value() else 0
+
+  fn step(by: Int) { @slices.set((@count + by).clamp(1, max_slices)) }
+
+  <fieldset class="stepper" name="slices">
+    <legend>"How many slices?"</legend>
+    <button type="button" class="icon" aria-label="One slice fewer" on.click={step(-1)}>
+      <Icon name={icons.minus}/>
+    </button>
+    <input aria-label="Slices" inputmode="numeric" value={edit @slices} required/>
+    <button type="button" class="icon" aria-label="One slice more" on.click={step(1)}>
+      <Icon name={icons.plus}/>
+    </button>
+    <span class="appetite" aria-hidden="true">
+      for i in 0..@count key i { <Icon name={icons.pizza}/> }
+    </span>
+  </fieldset>
+}

@@ -1,0 +1,79 @@
+// The panel in which a member answers, and then finds their slices.
+import calls
+import editing { Draft }
+import ../../share/boxes { Portion, portions_for }
+import ../../share/menu { Choice }
+import ../../src/access { Eater }
+import ../../src/answers
+import ../../src/orders { OrderPage }
+import ./choice_fields { SliceStepper, ToppingTicks }
+
+pub view MySlices(order: OrderPage) {
+  live me = order.eaters.first_where(eater => eater.is_mine and eater.host is none)
+  var is_changing = false
+
+  <aside class="card stack my-slices" tabindex="-1">
+    if @me is some(me) and not @is_changing {
+      <h2>"You're in for {me.slices.with_noun("slice", "slices")}"</h2>
+      <Portions portions={portions_for(order.boxes, me.id)}/>
+      <p class="muted">
+        "You ticked {me.choice?.toppings.join(", ") else ""}. "
+        "Your boxes can change until the order closes."
+      </p>
+      <div class="row">
+        <button on.click={@is_changing = true}>"Change my answer"</button>
+        <RemoveButton order_id={order.id} eater={me} class="ghost">"Count me out"</RemoveButton>
+      </div>
+    } else {
+      <h2>"What will you have?"</h2>
+      <ChoiceForm order={order} saved={@me?.choice} on.close={@is_changing = false}/>
+    }
+  </aside>
+}
+
+view ChoiceForm(order: OrderPage, saved: Choice?, on.close) {
+  var draft = Draft.of(saved).preset((edit new) => {
+    if saved is none and order.usual is some(usual) { new.set(usual) }
+    new.switch(true)
+  })
+
+  <form
+    edits={edit @draft}
+    key={order.id}
+    on.submit={
+      await Server.answers.choose(order.id, form)
+      on.close()
+    }
+  >
+    if saved is none and order.usual is not none {
+      <p class="muted">"This is filled in from last time."</p>
+    }
+    <SliceStepper slices={edit @draft.slices}/>
+    <ToppingTicks ticks={edit @draft.toppings} menu={order.details.menu}/>
+    <footer>
+      if saved is none {
+        <button class="primary">"Count me in"</button>
+      } else {
+        <button class="primary">"Save"</button>
+        <button type="button" on.click={on.close()}>"Cancel"</button>
+      }
+    </footer>
+  </form>
+}
+
+pub view Portions(portions: List<Portion>) {
+  <ul class="portions">
+    for i, portion in portions key i {
+      <li>
+        <span class="box-number">"Box {portion.box_number}"</span>
+        " {portion.slices} × {portion.topping}"
+      </li>
+    }
+  </ul>
+}
+
+pub view RemoveButton(order_id: Text, eater: Eater, children: view(), ...button) {
+  live decision = calls.deciding_on(eater)
+
+  <button on.click={await Server.answers.remove(order_id, @decision.seen)} ...>children()</button>
+}
