@@ -3,7 +3,15 @@
 /* The build works out the page's colors from this tomato red. */
 @palette { color: #c8391f; gray: warm }
 
-:root { --radius: 0.75rem; --font-heading: "Iowan Old Style", Charter, Georgia, serif }
+:root {
+  --radius: 0.75rem;
+  --font-heading: "Iowan Old Style", Charter, "Bitstream Charter", Georgia, serif;
+  --cardboard: light-dark(#f3e6d0, #372c21);
+  --mine: #1f7446; /* Basil green marks the viewer's own slices. */
+}
+
+.cheese { fill: #f9d675 }
+.topping-icon { width: 1.5em; height: 1.5em; flex: none }
 
 .sign-in { width: 100%; max-width: 24rem; margin-inline: auto }
 .signed-out { visibility: hidden }

@@ -39,3 +39,18 @@ test "the boxes show who eats from them, and follow other people's answers"
     expect tab.texts(css(".shares"))[1..] == ["Olive Cy 2 Bo 2", "Cheese Olga 1 Spare 3"]
   })
 }
+
+test "each slice is drawn with its topping and its eater" with scenarios, test_tabs {
+  play(() => {
+    night = busy_night()
+    ask(night.olga, night.id, 1, ["Cheese"])
+    tab = night.bo.open_tab(night.path())
+    expect tab.count(css(".slice")) == 16 and tab.count(css(".slice.spare")) == 5
+    expect tab.texts(css(".slice text")).join(" ") == "An An An An An Bo Cy Cy Bo Bo Ol"
+    expect tab.texts(css(".slice.mine text")) == ["Bo", "Bo", "Bo"]
+
+    // There are three pieces on a slice, and only olives are drawn as rings here.
+    expect tab.count(css(".slice circle[stroke]")) == 4 * 3
+    expect tab.count(css(".slice.spare circle[stroke]")) == 0
+  })
+}

@@ -1,11 +1,14 @@
 // The order's boxes, each with who eats from it.
 import ../../share/boxes { PizzaBox, Side }
+import ./pizza_picture { PizzaPicture }
+import ./topping_art { ToppingIcon }
 
 pub view BoxGrid(boxes: List<PizzaBox>) {
   <ul class="boxes">
     for box in boxes {
       <li class="box">
         <h3><span class="box-number">"Box {box.number}"</span>" {box.name()}"</h3>
+        <PizzaPicture box={box}/>
         for part in box.parts() key part.topping {
           <Shares side={part} names_topping={not box.is_whole()}/>
         }
@@ -16,7 +19,9 @@ pub view BoxGrid(boxes: List<PizzaBox>) {
 
 view Shares(side: Side, names_topping: Bool) {
   <p class="shares">
-    if names_topping { <strong>"{side.topping} "</strong> }
+    if names_topping {
+      <strong><ToppingIcon topping={side.topping}/>"{side.topping} "</strong>
+    }
     for (slice, count) in side.shares() key slice.eater_id {
       <span class="share" class.mine={slice.is_mine}>"{slice.name} " <b>{count}</b></span>
       " "

@@ -2,6 +2,7 @@
 import editing { Draft }
 import icons { Icon }
 import ../../share/menu { Menu, SliceCount, Ticks, max_slices }
+import ./topping_art { ToppingIcon }
 
 pub view ToppingTicks(edit ticks: Draft<Ticks>, menu: Menu) {
   <fieldset class="ticks" name="toppings">
@@ -9,6 +10,7 @@ pub view ToppingTicks(edit ticks: Draft<Ticks>, menu: Menu) {
     for topping in menu.toppings {
       <label>
         <input type="checkbox" value={topping} checked={edit @ticks}/>
+        <ToppingIcon topping={topping}/>
         <span>{topping}</span>
       </label>
     }
