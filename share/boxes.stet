@@ -27,19 +27,25 @@ pub fn Side.shares(self) -> List<(Slice, Int)> {
   counts.map((slice, count) => (slice, count))
 }
 
-// One person's slices of one topping in one box.
+// Some slices of one topping in one box.
 pub data Portion { box_number: Int, topping: Text, slices: Int }
 
 pub fn portions_for(boxes: [PizzaBox], eater_id: Str) -> List<Portion> {
-  var portions = List<Portion>()
+  portions(boxes, part => part.taken.count(slice => slice.eater_id == eater_id))
+}
+
+pub fn spare_portions(boxes: [PizzaBox]) -> List<Portion> { portions(boxes, part => part.spare) }
+
+fn portions(boxes: [PizzaBox], count_in: fn(Side) -> Int) -> List<Portion> {
+  var found = List<Portion>()
   for box in boxes {
     for part in box.parts() {
-      slices = part.taken.count(slice => slice.eater_id == eater_id)
+      slices = count_in(part)
       if slices > 0 {
-        portions.push(Portion { box_number: box.number, topping: part.topping, slices })
+        found.push(Portion { box_number: box.number, topping: part.topping, slices })
       }
     }
   }
 
-  portions
+  found
 }

@@ -7,7 +7,7 @@ import ../share/menu { Choice }
 import ./account
 import ./halves { Want }
 import ./pizzas { Pizza }
-import ./records { Answer, Order }
+import ./records { Answer, Closing, Order }
 import ./roles { Role }
 import ./state { State }
 
@@ -43,6 +43,8 @@ pub fn orders(db: State, _viewer: Viewer, limit: Size) -> List<(Text, Order)> {
 pub fn order(db: State, _viewer: Viewer, id: Str) -> Order {
   db.orders.get(id) else fail calls.not_found("There's no such order. It may have been canceled.")
 }
+
+pub fn closing(db: State, _viewer: Viewer, id: Str) -> Closing? { db.closings.get(id) }
 
 pub fn open_order(db: State, viewer: Viewer, id: Str) -> Order {
   claim succeeds == (db.orders.has(id) and not db.closings.has(id))

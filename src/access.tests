@@ -2,7 +2,7 @@ import server/access_test { Customer }
 import server/scenarios { anonymous }
 import server/two_worlds
 import ./account { joined, signed_in }
-import ./club { ask, first_choice, member, start_order }
+import ./club { ask, close_order, first_choice, member, start_order }
 import ./main { play }
 import ./people { invited }
 
@@ -75,12 +75,14 @@ fn set_up_users(name: Str) -> Customer {
   expect signed_out.post("/_calls/sign_out", "").status() == 204
   ((clerk, _), (leaver, leaver_id)) =
     (invited("clerk-{name}", :organizer), invited("left-{name}", :organizer))
-  order_id = start_order(clerk)
+  (closed_id, order_id) = (start_order(clerk), start_order(clerk))
+  ask(user, closed_id, 1, ["Ham"])
+  close_order(clerk, closed_id)
   for eater in [copy user, copy leaver] { ask(eater, order_id, 2, ["Ham"]) }
   Customer {
     people: [user],
     staff: [copy admin, copy clerk],  // They may see every user's data.
-    staff_only: ["/_calls/people/*", "/_calls/organizing/*"],
+    staff_only: ["/_calls/people/*", "/_calls/organizing/*", "/_calls/closing/*"],
     refused: [
       (signed_out, "/_calls/account/my_name"),
       (joined("waiting-{name}"), only_for_members),

@@ -1,5 +1,5 @@
 // The people and the order that most scenes begin with.
-import calls { Edit, ExportCall }
+import calls { Edit, ExportCall, Seen }
 import server/scenarios { TestClient }
 import ../share/menu { Choice, Topping }
 import ./access { Eater }
@@ -9,6 +9,7 @@ import ./state { game_night }
 import ./organizing
 import ./answers
 import ./orders
+import ./closing
 
 pub fn member(name: Str) -> TestClient { invited(name).0 }
 pub fn organizer(name: Str = "Olga") -> TestClient { invited(name, :organizer).0 }
@@ -31,6 +32,10 @@ pub fn ask(who: TestClient, order_id: Str, slices: Int, toppings: List<Topping>)
 pub fn eater_named(viewer: TestClient, order_id: Str, name: Str) -> Eater {
   eaters = viewer.send(Server.orders.one(order_id)).eaters
   eaters.first_where(eater => eater.name == name) else panic("{name} hasn't answered")
+}
+
+pub fn close_order(by: TestClient, id: Str) {
+  by.send(Server.closing.close(Seen.of(by.send(Server.orders.one(id)).summary)))
 }
 
 pub data Night { id: Text, olga: TestClient, ann: TestClient, bo: TestClient, cy: TestClient }

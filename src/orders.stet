@@ -6,7 +6,7 @@ import ./access { Eater, Viewer }
 import ./account
 import ./halves { Half }
 import ./pizzas { Pizza }
-import ./records { Details }
+import ./records { Details, Order }
 import ./state { State }
 
 pub data ListedOrder { key id: Text, details: Details }
@@ -17,26 +17,50 @@ export query list(user: User, db: State) -> List<ListedOrder> {
     .map(((id, order)) => ListedOrder { id, details: order.details })
 }
 
+// What an organizer agrees to by closing an order.
+pub data Summary { order_id: Text, pizzas: List<Text>, people: Int, slices: Int, spare: Int }
+
+pub data Closed { by: Text, at: Moment }
+
 pub data OrderPage {
-  id: Text,
+  key id: Text,
   details: Details,
   organizer: Text,
+  closed: Closed?,
+  summary: Summary,
   eaters: List<Eater>,
   boxes: List<PizzaBox>,
   usual: Choice?,
+  may_organize: Bool,
 }
 
-export query one(user: User, db: State, id: Text) -> OrderPage {
-  viewer = access.viewer(user)
-  order = access.order(db, viewer, id)
+export query one(user: User, db: State, id: Text) -> OrderPage { page(db, access.viewer(user), id) }
+
+pub fn page(db: State, viewer: Viewer, id: Str) -> OrderPage {
+  Order { organizer_id, details } = access.order(db, viewer, id)
+  closing = access.closing(db, viewer, id)
   eaters = access.eaters(db, viewer, id)
+  packed = boxed(access.pizzas_of(db, viewer, id), details.menu, eaters)
   OrderPage {
     id,
-    details: order.details,
-    organizer: account.name_of(db, order.organizer_id),
+    details,
+    organizer: account.name_of(db, organizer_id),
+    closed: closing.map(it => Closed { by: account.name_of(db, it.organizer_id), at: it.at }),
+    summary: summarize(id, packed, eaters),
     eaters,
-    boxes: boxed(access.pizzas_of(db, viewer, id), order.details.menu, eaters),
-    usual: usual_choice(db, viewer, order.details.menu),
+    boxes: packed,
+    usual: usual_choice(db, viewer, details.menu),
+    may_organize: viewer.is_organizer and closing is none,
+  }
+}
+
+fn summarize(order_id: Str, packed: [PizzaBox], eaters: [Eater]) -> Summary {
+  Summary {
+    order_id,
+    pizzas: packed.map(box => box.name()),
+    people: eaters.size,
+    slices: eaters.sum(eater => eater.slices),
+    spare: packed.sum(box => box.spare()),
   }
 }
 

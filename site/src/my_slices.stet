@@ -1,7 +1,7 @@
 // The panel in which a member answers, and then finds their slices.
 import calls
 import editing { Draft }
-import ../../share/boxes { Portion, portions_for }
+import ../../share/boxes { Portion, portions_for, spare_portions }
 import ../../share/menu { Choice }
 import ../../src/access { Eater }
 import ../../src/answers
@@ -13,7 +13,9 @@ pub view MySlices(order: OrderPage) {
   var is_changing = false
 
   <aside class="card stack my-slices" tabindex="-1">
-    if @me is some(me) and not @is_changing {
+    if order.closed is not none {
+      <FinalSlices order={order} me={@me}/>
+    } else if @me is some(me) and not @is_changing {
       <h2>"You're in for {me.slices.with_noun("slice", "slices")}"</h2>
       <Portions portions={portions_for(order.boxes, me.id)}/>
       <p class="muted">
@@ -29,6 +31,21 @@ pub view MySlices(order: OrderPage) {
       <ChoiceForm order={order} saved={@me?.choice} on.close={@is_changing = false}/>
     }
   </aside>
+}
+
+view FinalSlices(order: OrderPage, me: Eater?) {
+  if me is some(eater) {
+    <h2>"Find your {eater.slices.with_noun("slice", "slices")}"</h2>
+    <Portions portions={portions_for(order.boxes, eater.id)}/>
+  } else {
+    <h2>"You aren't in this order"</h2>
+    if order.summary.spare == 0 {
+      <p class="muted">"It has closed, and no slices are spare."</p>
+    } else {
+      <p class="muted">"It has closed, but you could ask for a spare slice."</p>
+      <Portions portions={spare_portions(order.boxes)}/>
+    }
+  }
 }
 
 view ChoiceForm(order: OrderPage, saved: Choice?, on.close) {

@@ -1,9 +1,10 @@
 // One order.
 import locale
-import ../../src/orders { OrderPage }
+import ../../src/orders { OrderPage, Summary }
 import ./box_grid { BoxGrid }
 import ./layout { Shell }
 import ./my_slices { MySlices }
+import ./organizer_tools { OrganizerButtons }
 
 view OrderScreen(id: Text) at "/orders/{id}" in Shell {
   live order = await Server.orders.one(id)
@@ -13,7 +14,7 @@ view OrderScreen(id: Text) at "/orders/{id}" in Shell {
   <div class="order">
     <MySlices order={@order}/>
     <div class="stack">
-      <Totals order={@order}/>
+      <Totals summary={@order.summary}/>
       if @order.boxes.is_empty() {
         <p class="empty">"The pizzas will appear here as people answer."</p>
       }
@@ -26,17 +27,29 @@ view Heading(order: OrderPage) {
   <header>
     <hgroup>
       <h1>{order.details.title}</h1>
-      <p>"{locale.date(order.details.date, :full)} · organized by {order.organizer}"</p>
+      <p class="row">
+        <span>"{locale.date(order.details.date, :full)} · organized by {order.organizer}"</span>
+        if order.closed is some(closed) {
+          <span class="badge">
+            "Closed by {closed.by}, {locale.date_time(closed.at, :month_and_day)}"
+          </span>
+        } else {
+          <span class="badge success">"Open for answers"</span>
+        }
+      </p>
     </hgroup>
+    if order.may_organize { <OrganizerButtons order={order}/> }
   </header>
-  if not order.details.note.is_blank() { <p class="note">{order.details.note}</p> }
+  if not order.details.note.is_blank() {
+    <p class="note">{order.details.note}</p>
+  }
 }
 
-view Totals(order: OrderPage) {
+view Totals(summary: Summary) {
   <dl class="stats">
-    <div><dt>"Pizzas"</dt><dd>{order.boxes.size}</dd></div>
-    <div><dt>"People"</dt><dd>{order.eaters.size}</dd></div>
-    <div><dt>"Slices"</dt><dd>{order.eaters.sum(eater => eater.slices)}</dd></div>
-    <div><dt>"Spare"</dt><dd>{order.boxes.sum(box => box.spare())}</dd></div>
+    <div><dt>"Pizzas"</dt><dd>{summary.pizzas.size}</dd></div>
+    <div><dt>"People"</dt><dd>{summary.people}</dd></div>
+    <div><dt>"Slices"</dt><dd>{summary.slices}</dd></div>
+    <div><dt>"Spare"</dt><dd>{summary.spare}</dd></div>
   </dl>
 }

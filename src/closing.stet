@@ -1,0 +1,23 @@
+// Closing an order, which fixes its pizzas for good.
+import calls { Seen }
+import server/backend { Tx, User }
+import ./access
+import ./orders { Summary }
+import ./records { Closing }
+import ./state { State }
+
+export mutation close(user: User, edit db: State, edit tx: Tx, seen: Seen<Summary>) {
+  (organizer, id) = (access.organizer(user), seen.value.order_id)
+  _ = access.open_order(db, organizer, id)
+  seen.check_unchanged(
+    orders.page(db, organizer, id).summary,
+    message: "The order has just changed, so it's still open. Look it over, and close it again.",
+  )
+
+  pizzas = access.pizzas_of(db, organizer, id)
+  if pizzas.is_empty() {
+    fail calls.invalid("Nobody has answered yet, so there's nothing to order.")
+  }
+
+  db.closings.insert(id, Closing { organizer_id: organizer.id, at: tx.now, pizzas })
+}
