@@ -38,3 +38,6 @@ fieldset[name=code] { display: contents }
 
 .portions { display: grid; gap: 0.5rem; margin: 0; padding: 0; list-style: none }
 .my-slices > .portions { font-size: 1.125rem }
+
+.detail { display: block; color: var(--muted-foreground); font-weight: 400 }
+.eaters .portions { gap: 0.25rem; padding-block: 0.25rem; white-space: nowrap }

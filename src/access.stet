@@ -1,6 +1,7 @@
 // Who may see and do what. Queries and mutations get their rows from these functions, and don't
 // test the user themselves.
 import calls
+import fields
 import server/backend { User }
 import server/private_rows { Private }
 import ../share/menu { Choice }
@@ -76,6 +77,8 @@ pub data Eater {
   is_mine: Bool,
   may_remove: Bool,
 }
+
+pub Eater is fields.Fields
 
 pub fn show_answer(db: State, viewer: Viewer, id: Str, stored: Private<Answer>) -> Eater {
   claim (result.choice is not none) == (stored.owner == viewer.id or viewer.is_organizer)

@@ -54,3 +54,26 @@ test "each slice is drawn with its topping and its eater" with scenarios, test_t
     expect tab.count(css(".slice.spare circle[stroke]")) == 0
   })
 }
+
+test "everyone sees who eats what, and an organizer also sees their ticks"
+    with scenarios, test_tabs {
+  play(() => {
+    night = busy_night()
+    (bo, olga) = (night.bo.open_tab(night.path()), night.olga.open_tab(night.path()))
+    for tab in [bo, olga] {
+      tab.click("Who eats what")
+      expect tab.texts(css("tbody strong")) == ["Ann", "Bo", "Cy"]
+      expect tab.texts(css("tbody tr > :nth-child(2)")) == ["5", "3", "2"]
+      expect tab.texts(css("tbody li"))
+        == ["Box 1 5 × Ham", "Box 1 1 × Ham", "Box 2 2 × Olive", "Box 2 2 × Olive"]
+    }
+
+    expect bo.texts(css("tbody small")) == ["Ticked Ham, Olive"] and not bo.is_visible("Remove Ann")
+    expect olga.texts(css("tbody small")) == ["Ticked Ham", "Ticked Ham, Olive", "Ticked Olive"]
+    olga.click("Remove Ann")
+    olga.click("Take them out")
+
+    // Olive now goes first. Bo's last slice is a tie, which ham wins by its place on the menu.
+    expect olga.texts(css("tbody li")) == ["Box 1 2 × Olive", "Box 1 1 × Ham", "Box 1 2 × Olive"]
+  })
+}

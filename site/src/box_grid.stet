@@ -4,6 +4,9 @@ import ./pizza_picture { PizzaPicture }
 import ./topping_art { ToppingIcon }
 
 pub view BoxGrid(boxes: List<PizzaBox>) {
+  if boxes.is_empty() {
+    <p class="empty">"The pizzas will appear here as people answer."</p>
+  }
   <ul class="boxes">
     for box in boxes {
       <li class="box">

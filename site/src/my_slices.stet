@@ -24,7 +24,7 @@ pub view MySlices(order: OrderPage) {
       </p>
       <div class="row">
         <button on.click={@is_changing = true}>"Change my answer"</button>
-        <RemoveButton order_id={order.id} eater={me} class="ghost">"Count me out"</RemoveButton>
+        <WithdrawButton order_id={order.id} me={me}/>
       </div>
     } else {
       <h2>"What will you have?"</h2>
@@ -89,8 +89,10 @@ pub view Portions(portions: List<Portion>) {
   </ul>
 }
 
-pub view RemoveButton(order_id: Text, eater: Eater, children: view(), ...button) {
-  live decision = calls.deciding_on(eater)
+view WithdrawButton(order_id: Text, me: Eater) {
+  live decision = calls.deciding_on(me)
 
-  <button on.click={await Server.answers.remove(order_id, @decision.seen)} ...>children()</button>
+  <button class="ghost" on.click={await Server.answers.remove(order_id, @decision.seen)}>
+    "Count me out"
+  </button>
 }

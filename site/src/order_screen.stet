@@ -1,12 +1,19 @@
 // One order.
 import locale
+import widgets/tabs
 import ../../src/orders { OrderPage, Summary }
 import ./box_grid { BoxGrid }
+import ./eater_table { EaterTable }
 import ./layout { Shell }
 import ./my_slices { MySlices }
 import ./organizer_tools { OrganizerButtons }
 
-view OrderScreen(id: Text) at "/orders/{id}" in Shell {
+table Section | label: Str {
+  boxes       | "Boxes"
+  eaters      | "Who eats what"
+}
+
+view OrderScreen(id: Text, edit show: Section = :boxes) at "/orders/{id}" in Shell {
   live order = await Server.orders.one(id)
 
   <title>{@order.details.title}</title>
@@ -15,10 +22,21 @@ view OrderScreen(id: Text) at "/orders/{id}" in Shell {
     <MySlices order={@order}/>
     <div class="stack">
       <Totals summary={@order.summary}/>
-      if @order.boxes.is_empty() {
-        <p class="empty">"The pizzas will appear here as people answer."</p>
-      }
-      <BoxGrid boxes={@order.boxes}/>
+      <tabs.Tabs
+        id="sections"
+        aria-label="Show"
+        items={Section.all}
+        selected={@show}
+        on.select={@show = value}
+      >
+        view label(section) { {section.label} }
+      </tabs.Tabs>
+      <tabs.Panel id="sections" class="stack">
+        match @show {
+          :boxes => <BoxGrid boxes={@order.boxes}/>
+          :eaters => <EaterTable order={@order}/>
+        }
+      </tabs.Panel>
     </div>
   </div>
 }
