@@ -41,3 +41,5 @@ fieldset[name=code] { display: contents }
 
 .detail { display: block; color: var(--muted-foreground); font-weight: 400 }
 .eaters .portions { gap: 0.25rem; padding-block: 0.25rem; white-space: nowrap }
+
+@media print { .my-slices, [role=tablist] { display: none } .order { display: block } }

@@ -120,3 +120,21 @@ test "someone who missed the order is pointed to the spare slices" with test_tab
     expect tab.texts(css(".my-slices .portions li")) == ["Box 1 2 × Ham", "Box 2 4 × Olive"]
   })
 }
+
+test "closing leads to the ticket, which counts the pizzas of each kind" with test_tabs {
+  play(() => {
+    night = busy_night()
+    ask(night.olga, night.id, 17, ["Cheese"])
+    tab = night.olga.open_tab("{night.path()}?show=ticket")
+    expect tab.count(css(".ticket")) == 0 and not tab.is_visible("For the pizzeria")
+    tab.click("Close the order")
+    tab.click("Close it")
+
+    lines: List<Text> = ["2 × Whole Cheese", "1 × Whole Ham", "1 × Half Olive, half Cheese"]
+    expect tab.is_visible("4 pizzas, cut into 8 slices")
+      and tab.texts(css(".ticket strong")) == lines
+    expect tab.texts(css(".ticket small")) == ["Boxes 1, 2", "Box 3", "Box 4"]
+    tab.click("Copy as text")
+    expect tab.copied() == "4 pizzas, cut into 8 slices:\n{lines.join("\n")}"
+  })
+}

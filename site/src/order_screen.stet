@@ -7,14 +7,20 @@ import ./eater_table { EaterTable }
 import ./layout { Shell }
 import ./my_slices { MySlices }
 import ./organizer_tools { OrganizerButtons }
+import ./ticket { Ticket }
 
 table Section | label: Str {
   boxes       | "Boxes"
   eaters      | "Who eats what"
+  ticket      | "For the pizzeria"
 }
 
 view OrderScreen(id: Text, edit show: Section = :boxes) at "/orders/{id}" in Shell {
   live order = await Server.orders.one(id)
+
+  // There's no ticket until the order is closed, so nobody reads out pizzas that may still change.
+  live sections = Section.all.filter(it => it != :ticket or @order.closed is not none)
+  live shown = if @sections.has(@show) { @show } else { Section.boxes }
 
   <title>{@order.details.title}</title>
   <Heading order={@order}/>
@@ -25,16 +31,17 @@ view OrderScreen(id: Text, edit show: Section = :boxes) at "/orders/{id}" in She
       <tabs.Tabs
         id="sections"
         aria-label="Show"
-        items={Section.all}
-        selected={@show}
+        items={@sections}
+        selected={@shown}
         on.select={@show = value}
       >
         view label(section) { {section.label} }
       </tabs.Tabs>
       <tabs.Panel id="sections" class="stack">
-        match @show {
+        match @shown {
           :boxes => <BoxGrid boxes={@order.boxes}/>
           :eaters => <EaterTable order={@order}/>
+          :ticket => <Ticket order={@order}/>
         }
       </tabs.Panel>
     </div>

@@ -1,6 +1,7 @@
 // What an organizer has on the screen of an open order.
 import calls { Seen }
 import icons { Icon }
+import router
 import widgets/dialog
 import ../../src/closing
 import ../../src/orders { OrderPage }
@@ -16,7 +17,9 @@ pub view OrganizerButtons(order: OrderPage) {
       accept: "Close it",
       decline: "Not yet",
     )
-    if is_sure { await Server.closing.close(Seen.of(shown)) }
+    if not is_sure { return }
+    await Server.closing.close(Seen.of(shown))
+    router.replace("/orders/{shown.order_id}?show=ticket")
   }
 
   <button class="primary" disabled={order.boxes.is_empty()} on.click={await close_order()}>

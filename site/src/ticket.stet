@@ -1,0 +1,50 @@
+// A closed order, laid out to be read down the phone.
+import icons { Icon }
+import widgets/toasts
+import ../../share/boxes { PizzaBox }
+import ../../src/orders { OrderPage }
+
+// All the pizzas of one kind.
+data Line { key name: Text, box_numbers: List<Text> }
+
+fn Line.wording(self) -> Text { "{@box_numbers.size} × {@name}" }
+
+fn lines_of(boxes: [PizzaBox]) -> List<Line> {
+  var numbers = Map<Text, List<Text>>()
+  for box in boxes { numbers.get_or_insert(box.name(), []).push("{box.number}") }
+  numbers.map((name, box_numbers) => Line { name, box_numbers })
+}
+
+pub view Ticket(order: OrderPage) {
+  live lines = lines_of(order.boxes)
+  live total = "{order.boxes.size.with_noun("pizza", "pizzas")}, cut into {order.details.menu.slices_per_pizza} slices"
+
+  fn copy_order() {
+    if await Clipboard.write("{@total}:\n{@lines.map(line => line.wording()).join("\n")}") {
+      toasts.show("The order has been copied.", kind: :success)
+    } else {
+      toasts.show("This browser wouldn't copy it.", kind: :error)
+    }
+  }
+
+  <div class="ticket">
+    <h2>{@total}</h2>
+    if not order.details.pizzeria.is_blank() {
+      <p class="pizzeria"><Icon name={icons.phone}/>{order.details.pizzeria}</p>
+    }
+    for line in @lines {
+      <label>
+        <input type="checkbox" data-never-store=""/>
+        <strong>{line.wording()}</strong>
+        <small>
+          "{if line.box_numbers.size == 1 { "Box" } else { "Boxes" }} {line.box_numbers.join(", ")}"
+        </small>
+      </label>
+    }
+    <p class="muted">"Tick each line as you read it out, and ask them to number the boxes."</p>
+    <div class="row">
+      <button on.click={await copy_order()}><Icon name={icons.copy_icon}/>"Copy as text"</button>
+      <button on.click={Window.print()}><Icon name={icons.printer}/>"Print"</button>
+    </div>
+  </div>
+}
