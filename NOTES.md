@@ -6,6 +6,8 @@
 - **What is half of a pizza with an odd number of slices?** The app asks for an even number.
 - **Who is in the club?** The brief doesn't say. One server is one club. Anyone can make an account,
   and then waits for an organizer to let them in, so a stranger can't order at the club's expense.
+- **Should members see the pizzas before the order closes?** Here they do. The cost is that a member
+  who tries different answers can work out something of what others have ticked.
 
 ## Rules that always hold
 1. You get exactly as many slices as you asked for.
@@ -33,3 +35,8 @@
 - A half's slices go first to the people who ticked the fewest of the menu's toppings.
 - Halves with the same topping are boxed as whole pizzas, and the rest as half-and-half. If one half
   is left alone, it's ordered as a whole pizza, and the other half is spare.
+- A member can answer for guests, who need no account. The guest's slices are theirs to change.
+- An order has up to 20 toppings and 200 people, a pizza up to 24 slices, and a person asks for 1 to 24.
+- The form offers a member's last answer, but nothing is ordered until they send it.
+- If the pizzas or the totals change while the organizer confirms, the order stays open and they're told.
+- An order with no answers can't be closed, and the pizzeria's ticket only appears once it is closed.

@@ -38,8 +38,10 @@ fieldset[name=code] { display: contents }
 
 .portions { display: grid; gap: 0.5rem; margin: 0; padding: 0; list-style: none }
 .my-slices > .portions { font-size: 1.125rem }
+.guest-name { display: flex; align-items: center; margin-bottom: 0.25rem }
+.guest-name > strong { flex: 1 }
 
 .detail { display: block; color: var(--muted-foreground); font-weight: 400 }
 .eaters .portions { gap: 0.25rem; padding-block: 0.25rem; white-space: nowrap }
 
-@media print { .my-slices, [role=tablist] { display: none } .order { display: block } }
+@media print { .order > aside, [role=tablist] { display: none } .order { display: block } }

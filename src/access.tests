@@ -1,8 +1,8 @@
 import server/access_test { Customer }
-import server/scenarios { anonymous }
+import server/scenarios { TestClient, anonymous }
 import server/two_worlds
 import ./account { joined, signed_in }
-import ./club { ask, close_order, first_choice, member, start_order }
+import ./club { ask, bring, give_seconds, close_order, first_choice, member, start_order }
 import ./main { play }
 import ./people { invited }
 
@@ -15,6 +15,7 @@ test "each route keeps users apart" with scenarios {
     :shared("/_calls/reset/*"),
     :shared("/_calls/orders/*"),
     :shared_input("/_calls/answers/*", "order_id"),
+    :shared_input("/_calls/answers/change_guest", "name"),  // Two guests may have the same name.
   ])
 }
 
@@ -24,6 +25,7 @@ test "only organizers can tell what a member's email address is" with scenarios 
   set_time_limit(5m)
   two_worlds.run(play, worlds => {
     (admin, (bo, _)) = (signed_in("admin"), invited("bo"))
+    answer_with_a_guest(bo, start_order(admin))
     _ = worlds.secretly_either(
       owner: admin,
       outsiders: [bo, anonymous()],
@@ -33,24 +35,45 @@ test "only organizers can tell what a member's email address is" with scenarios 
   })
 }
 
-test "a member can't read someone else's ticks" with scenarios {
+// The pizzas follow from everyone's ticks, so someone who adds a guest to an open order can learn
+// something from how they change. That's the price of showing them early, as NOTES.md says.
+test "a member can't read someone else's ticks while an order is open" with scenarios {
   set_time_limit(5m)
-  two_worlds.run(play, worlds => {
-    (id, ann, bo) = (start_order(signed_in("admin")), member("Ann"), member("Bo"))
-    _ = worlds.secretly_either(
-      owner: ann,
-      outsiders: [bo],
-      () => ann.post_call(first_choice(id, 2, ["Cheese", "Ham"])),
-      () => ann.post_call(first_choice(id, 2, ["Cheese", "Olive"])),
-    )
-    ask(bo, id, 1, ["Cheese"])
-  })
+  two_worlds.run(play, worlds => { _ = tick_secretly(edit worlds) }, except: [
+    "POST /_calls/answers/add_guest",
+  ])
+}
+
+test "a member can't read someone else's ticks once it's closed" with scenarios {
+  set_time_limit(5m)
+  two_worlds.run(play, worlds => close_order(signed_in("admin"), tick_secretly(edit worlds)))
+}
+
+// Ann's second tick is the secret, and she gets cheese either way. Returns the order's id.
+fn tick_secretly(edit worlds: two_worlds.Worlds) -> Text {
+  (id, ann, bo) = (start_order(signed_in("admin")), member("Ann"), member("Bo"))
+  _ = worlds.secretly_either(
+    owner: ann,
+    outsiders: [bo],
+    () => ann.post_call(first_choice(id, 2, ["Cheese", "Ham"])),
+    () => ann.post_call(first_choice(id, 2, ["Cheese", "Olive"])),
+  )
+  answer_with_a_guest(bo, id)
+  id
+}
+
+// The tests here copy these calls, since they can't make up a topping that's on the menu.
+fn answer_with_a_guest(host: TestClient, order_id: Str, guest: Str = "Gus") {
+  ask(host, order_id, 1, ["Cheese"])
+  bring(host, order_id, guest, 1, ["Cheese"])
+  give_seconds(host, order_id, guest)
 }
 
 test "someone who hasn't been let in can't tell that anyone has answered" with scenarios {
   set_time_limit(5m)
   two_worlds.run(play, worlds => {
     (id, ann) = (start_order(signed_in("admin")), member("Ann"))
+    answer_with_a_guest(member("Bo"), id)
     outsiders = [joined("Mal"), anonymous()]
     _ = worlds.secretly(owner: ann, outsiders: outsiders, () => ann.post_call(first_choice(id, 2, [
       "Ham",
@@ -75,17 +98,19 @@ fn set_up_users(name: Str) -> Customer {
   expect signed_out.post("/_calls/sign_out", "").status() == 204
   ((clerk, _), (leaver, leaver_id)) =
     (invited("clerk-{name}", :organizer), invited("left-{name}", :organizer))
+  newcomer = joined("waiting-{name}")
   (closed_id, order_id) = (start_order(clerk), start_order(clerk))
   ask(user, closed_id, 1, ["Ham"])
   close_order(clerk, closed_id)
-  for eater in [copy user, copy leaver] { ask(eater, order_id, 2, ["Ham"]) }
+  ask(leaver, order_id, 2, ["Ham"])
+  answer_with_a_guest(user, order_id, "guest-{name}")
   Customer {
     people: [user],
     staff: [copy admin, copy clerk],  // They may see every user's data.
     staff_only: ["/_calls/people/*", "/_calls/organizing/*", "/_calls/closing/*"],
     refused: [
       (signed_out, "/_calls/account/my_name"),
-      (joined("waiting-{name}"), only_for_members),
+      (newcomer, only_for_members),
       (clerk, only_for_admins),
     ],
     leavers: [(leaver, admin.new_call(Server.people.set_disabled(leaver_id, true)))],

@@ -1,10 +1,10 @@
-// How members answer an order.
+// How members answer an order, for themselves and for their guests.
 import calls { Edit, Seen }
-import server/backend { User }
+import server/backend { Tx, User }
 import server/private_rows { Private }
 import ../share/menu { Choice, Menu, Ticks }
 import ./access { Eater, Viewer }
-import ./records { Answer }
+import ./records { Answer, Name }
 import ./state { State }
 
 // An open order is planned again each time that it's shown, which this keeps quick.
@@ -19,10 +19,44 @@ export mutation choose(
 ) -> Choice? {
   viewer = access.viewer(user)
   menu = access.open_order(db, viewer, order_id).details.menu
-  typed = change.over(access.eater_to(:change, db, viewer, order_id, viewer.id)?.choice)
-  choice = on_the_menu(typed else fail calls.invalid("Tick at least one topping."), menu)
-  save(edit db, viewer, (order_id, viewer.id), Answer { choice })
+  saved = access.eater_to(:change, db, viewer, order_id, viewer.id)
+  if saved is none { check_has_room(db, order_id) }
+
+  typed = change.over(saved?.choice) else fail calls.invalid("Tick at least one topping.")
+  choice = on_the_menu(typed, menu)
+  db.answers.put((order_id, viewer.id), Private(viewer.id, Answer { choice }))
   choice
+}
+
+pub data Guest { name: Name, choice: Choice }
+
+export mutation add_guest(user: User, edit db: State, edit tx: Tx, order_id: Text, guest: Guest) {
+  viewer = access.viewer(user)
+  choice = on_the_menu(guest.choice, access.open_order(db, viewer, order_id).details.menu)
+  check_has_room(db, order_id)
+  db.answers.insert((order_id, tx.new_id()), Private(viewer.id, Answer {
+    choice,
+    guest_name: guest.name,
+  }))
+}
+
+export mutation change_guest(
+  user: User,
+  edit db: State,
+  order_id: Text,
+  id: Text,
+  change: Edit<Guest>,
+) -> Guest {
+  viewer = access.viewer(user)
+  menu = access.open_order(db, viewer, order_id).details.menu
+  some(Eater { name, choice: some(saved), host: some(_), .. }) = access.eater_to(
+    :change, db, viewer, order_id, id,
+  ) else fail calls.not_found("That guest is no longer in the order.")
+
+  typed = change.over(Guest { name, choice: saved })
+  choice = on_the_menu(typed.choice, menu)
+  db.answers.put((order_id, id), Private(viewer.id, Answer { choice, guest_name: typed.name }))
+  Guest { name: typed.name, choice }
 }
 
 export mutation remove(user: User, edit db: State, order_id: Text, seen: Seen<Eater>) {
@@ -34,12 +68,10 @@ export mutation remove(user: User, edit db: State, order_id: Text, seen: Seen<Ea
   db.answers.remove((order_id, eater_id))
 }
 
-fn save(edit db: State, viewer: Viewer, key: (Text, Text), take answer: Answer) {
-  if not db.answers.has(key) and db.answers.count_under(key.0) >= max_eaters {
+fn check_has_room(db: State, order_id: Str) {
+  if db.answers.count_under(order_id) >= max_eaters {
     fail calls.invalid("An order can feed {max_eaters} people. Ask the organizer to start another.")
   }
-
-  db.answers.put(key, Private(viewer.id, answer))
 }
 
 // A form may have been open while the menu changed, so this drops any tick that's no longer on it.

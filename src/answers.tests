@@ -1,7 +1,10 @@
 import test_tabs { css }
 import server/scenarios { anonymous, kill, start, wait }
 import ./account { joined }
-import ./club { ask, busy_night, eater_named, first_choice, member, organizer, start_order }
+import ./club {
+  ask, bring, close_order, give_seconds, busy_night, eater_named, first_choice, member, organizer,
+  start_order,
+}
 import ./main { play }
 import ./orders
 
@@ -113,5 +116,64 @@ test "last time's answer is offered, but doesn't count until it's sent" with tes
     expect tab.texts(css(".stats dd")) == ["0", "0", "0", "0"]
     tab.click("Count me in")
     expect tab.is_visible("You're in for 3 slices")
+  })
+}
+
+// ## Guests
+
+test "a member brings a guest, changes their answer, and takes them out" with test_tabs {
+  play(() => {
+    night = busy_night()
+    tab = night.ann.open_tab(night.path())
+    tab.click("Add a guest")
+    tab.type("Their name", "Gus")
+    tab.click("Cheese")
+    tab.click("Save guest")
+    expect tab.texts(css(".my-guests li")) == ["Box 2 2 × Cheese"]
+    expect tab.is_visible("You're in for 5 slices")
+    expect eater_named(night.bo, night.id, "Gus").host == "Ann"
+
+    tab.click("Change Gus")
+    tab.click("One slice fewer")
+    tab.click("Save guest")
+    expect tab.texts(css(".share.mine")) == ["Ann 5", "Gus 1"]
+
+    tab.click("Remove Gus")
+    tab.click("Take them out")
+    expect tab.texts(css(".stats dd")) == ["2", "3", "10", "6"]
+  })
+}
+
+test "only their host changes a guest's answer, and only until the order closes" with test_tabs {
+  play(() => {
+    night = busy_night()
+    (id, ann) = (night.id, night.ann)
+    bring(ann, id, "Gus", 1, ["Cheese"])
+    for other in [night.bo, night.olga] {
+      expect give_seconds(other, id, "Gus") fails e
+        and e.message == "Those are someone else's slices."
+    }
+
+    expect give_seconds(ann, id, "Ann") fails e and e.kind is :not_found
+    close_order(night.olga, id)
+    expect give_seconds(ann, id, "Gus") fails e and e.message.contains("has been closed")
+    expect bring(ann, id, "Hal", 1, ["Ham"]) fails e and e.message.contains("has been closed")
+    tab = ann.open_tab(night.path())
+    expect tab.texts(css(".my-guests li")) == ["Box 2 1 × Cheese"]
+    expect tab.count(css(".my-guests button")) == 0
+  })
+}
+
+test "a full order takes nobody new, but those in it can still change their answers" {
+  set_time_limit(5m)
+  play(() => {
+    (olga, ann) = (organizer(), member("Ann"))
+    id = start_order(olga)
+    ask(olga, id, 1, ["Ham"])
+    for number in 1..=199 { bring(olga, id, "Guest {number}", 1, ["Ham"]) }
+    expect ask(ann, id, 1, ["Ham"]) fails e and e.message.contains("can feed 200 people")
+    expect bring(ann, id, "Gus", 1, ["Ham"]) fails e and e.message.contains("can feed 200 people")
+    ask(olga, id, 2, ["Ham"])
+    expect olga.send(Server.orders.one(id)).boxes.size == 26
   })
 }

@@ -7,7 +7,7 @@ import ./people { invited }
 import ./setup { Setup }
 import ./state { game_night }
 import ./organizing
-import ./answers
+import ./answers { Guest }
 import ./orders
 import ./closing
 
@@ -27,6 +27,17 @@ pub fn ask(who: TestClient, order_id: Str, slices: Int, toppings: List<Topping>)
   eaters = who.send(Server.orders.one(order_id)).eaters
   was = eaters.first_where(eater => eater.is_mine and eater.host is none)?.choice
   _ = who.send(Server.answers.choose(order_id, Edit<Choice?>.of(was, Choice { slices, toppings })))
+}
+
+pub fn bring(host: TestClient, order_id: Str, name: Str, slices: Int, toppings: List<Topping>) {
+  host.send(Server.answers.add_guest(order_id, Guest { name, choice: Choice { slices, toppings } }))
+}
+
+// Changes a guest's answer from one slice of cheese to two.
+pub fn give_seconds(host: TestClient, order_id: Str, name: Str) {
+  guest = Guest { name, choice: Choice { slices: 1, toppings: ["Cheese"] } }
+  change = Edit.of(guest, Guest { name, choice: Choice { ..guest.choice, slices: 2 } })
+  _ = host.send(Server.answers.change_guest(order_id, eater_named(host, order_id, name).id, change))
 }
 
 pub fn eater_named(viewer: TestClient, order_id: Str, name: Str) -> Eater {

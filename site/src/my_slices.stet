@@ -12,7 +12,7 @@ pub view MySlices(order: OrderPage) {
   live me = order.eaters.first_where(eater => eater.is_mine and eater.host is none)
   var is_changing = false
 
-  <aside class="card stack my-slices" tabindex="-1">
+  <div class="card stack my-slices" tabindex="-1">
     if order.closed is not none {
       <FinalSlices order={order} me={@me}/>
     } else if @me is some(me) and not @is_changing {
@@ -30,7 +30,7 @@ pub view MySlices(order: OrderPage) {
       <h2>"What will you have?"</h2>
       <ChoiceForm order={order} saved={@me?.choice} on.close={@is_changing = false}/>
     }
-  </aside>
+  </div>
 }
 
 view FinalSlices(order: OrderPage, me: Eater?) {

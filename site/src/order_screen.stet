@@ -4,6 +4,7 @@ import widgets/tabs
 import ../../src/orders { OrderPage, Summary }
 import ./box_grid { BoxGrid }
 import ./eater_table { EaterTable }
+import ./guests { MyGuests }
 import ./layout { Shell }
 import ./my_slices { MySlices }
 import ./organizer_tools { OrganizerButtons }
@@ -25,7 +26,10 @@ view OrderScreen(id: Text, edit show: Section = :boxes) at "/orders/{id}" in She
   <title>{@order.details.title}</title>
   <Heading order={@order}/>
   <div class="order">
-    <MySlices order={@order}/>
+    <aside class="stack">
+      <MySlices order={@order}/>
+      <MyGuests order={@order}/>
+    </aside>
     <div class="stack">
       <Totals summary={@order.summary}/>
       <tabs.Tabs
