@@ -40,3 +40,6 @@
 - The form offers a member's last answer, but nothing is ordered until they send it.
 - If the pizzas or the totals change while the organizer confirms, the order stays open and they're told.
 - An order with no answers can't be closed, and the pizzeria's ticket only appears once it is closed.
+- A topping can leave an open order's menu unless it's all that someone would eat. The organizer is told who.
+- An order can't be given a date that's over in every time zone. A date never closes an order by itself.
+- Calling off an open order deletes it and its answers. A closed order is kept for good.

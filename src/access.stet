@@ -42,7 +42,7 @@ pub fn orders(db: State, _viewer: Viewer, limit: Size) -> List<(Text, Order)> {
 }
 
 pub fn order(db: State, _viewer: Viewer, id: Str) -> Order {
-  db.orders.get(id) else fail calls.not_found("There's no such order. It may have been canceled.")
+  db.orders.get(id) else fail calls.not_found("There's no such order. It may have been called off.")
 }
 
 pub fn closing(db: State, _viewer: Viewer, id: Str) -> Closing? { db.closings.get(id) }

@@ -1,7 +1,9 @@
 import test_tabs { css }
-import server/scenarios { kill, wait }
-import ./club { member, organizer, start_order }
+import server/scenarios { TestClient, becomes_true, wait }
+import ../share/menu { Topping }
+import ./club { ask, busy_night, close_order, member, organizer, start_order }
 import ./main { play }
+import ./state { game_night }
 import ./orders
 
 with scenarios
@@ -66,5 +68,71 @@ test "a member isn't offered a new order, and can't start one" with test_tabs {
     ann = member("Ann")
     expect not ann.open_tab("/").is_visible("Start an order")
     expect start_order(ann) fails e and e.message == "Only an organizer can do that."
+  })
+}
+
+fn set_toppings(by: TestClient, id: Str, toppings: List<Topping>) {
+  change = Edit.of(Setup(game_night()), Setup(game_night(toppings)))
+  _ = by.send(Server.organizing.update(id, change))
+}
+
+fn call_off(by: TestClient, id: Str) {
+  by.send(Server.organizing.cancel(Seen.of(by.send(Server.orders.one(id)).summary)))
+}
+
+test "the pizzas follow a change of size, even after the order's date" with test_tabs {
+  play(() => {
+    night = busy_night()
+    wait(168h)
+    tab = night.olga.open_tab(night.path())
+    tab.click("Edit")
+    tab.type("Slices in a pizza", "12")
+    tab.click("Save")
+    expect tab.texts(css(".shares")) == ["Ham Ann 5 Bo 1", "Olive Cy 2 Bo 2 Spare 2"]
+  })
+}
+
+test "a topping can leave the menu, unless it's all that someone would eat" {
+  play(() => {
+    night = busy_night()
+    expect set_toppings(night.olga, night.id, ["Ham", "Corn"]) fails e
+      and e.message.starts_with("That leaves nothing for Cy.")
+    ask(night.cy, night.id, 2, ["Olive", "Ham"])
+    set_toppings(night.olga, night.id, ["Ham", "Corn"])
+    expect night.cy.send(Server.orders.one(night.id)).summary.pizzas == ["Whole Ham", "Whole Ham"]
+
+    // A second organizer's form was opened before that change.
+    expect set_toppings(organizer("Otto"), night.id, ["Ham"]) fails e
+      and e.code == "changed_elsewhere"
+  })
+}
+
+test "only an organizer edits or calls off an order, and only while it's open" {
+  play(() => {
+    night = busy_night()
+    expect set_toppings(night.ann, night.id, ["Ham", "Olive"]) fails e and e.kind is :forbidden
+    expect call_off(night.ann, night.id) fails e and e.kind is :forbidden
+    close_order(night.olga, night.id)
+    expect set_toppings(night.olga, night.id, ["Ham", "Olive"]) fails e
+      and e.message.contains("closed")
+    expect call_off(night.olga, night.id) fails e and e.message.contains("closed")
+  })
+}
+
+test "calling off an order tells whoever is looking at it, and leaves other orders" with test_tabs {
+  play(() => {
+    night = busy_night()
+    other = start_order(night.olga)
+    ask(night.ann, other, 1, ["Ham"])
+    (olga, ann) = (night.olga.open_tab(night.path()), night.ann.open_tab(night.path()))
+    olga.click("Call it off")
+    expect olga.is_visible("It will be deleted, with its 3 answers.")
+    olga.click("Delete it")
+    expect olga.address() == "/"
+    expect becomes_true(
+      5s,
+      () => ann.is_visible("There's no such order. It may have been called off."),
+    )
+    expect night.ann.send(Server.orders.one(other)).summary.people == 1
   })
 }

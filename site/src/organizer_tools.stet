@@ -5,8 +5,35 @@ import router
 import widgets/dialog
 import ../../src/closing
 import ../../src/orders { OrderPage }
+import ../../src/organizing
 
 pub view OrganizerButtons(order: OrderPage) {
+  <div class="row">
+    <CancelButton order={order}/>
+    <a class="button ghost" href="/orders/{order.id}/edit"><Icon name={icons.pencil}/>"Edit"</a>
+    <CloseButton order={order}/>
+  </div>
+}
+
+view CancelButton(order: OrderPage) {
+  fn cancel_order() {
+    shown = copy order.summary
+    is_sure = await dialog.confirm(
+      "Call off this order?",
+      detail: "It will be deleted, with its {shown.people.with_noun("answer", "answers")}.",
+      accept: "Delete it",
+      decline: "Keep it",
+      is_destructive: true,
+    )
+    if not is_sure { return }
+    await Server.organizing.cancel(Seen.of(shown))
+    router.replace("/")
+  }
+
+  <button class="ghost" on.click={await cancel_order()}>"Call it off"</button>
+}
+
+view CloseButton(order: OrderPage) {
   // Answers keep coming in as the organizer watches, so what counts is what the question showed.
   fn close_order() {
     shown = copy order.summary

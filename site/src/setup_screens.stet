@@ -38,6 +38,29 @@ view NewOrderScreen() at "/new-order" in Shell {
   </form>
 }
 
+view EditOrderScreen(id: Text) at "/orders/{id}/edit" in Shell {
+  live saved = await Server.organizing.setup_of(id)
+  var draft = Draft.of(@saved)
+
+  <title>"Edit the order"</title>
+  <form
+    class="card setup"
+    edits={edit @draft}
+    key={id}
+    on.submit={
+      await Server.organizing.update(id, form)
+      router.push("/orders/{id}")
+    }
+  >
+    <h1>"Edit the order"</h1>
+    <SetupFields draft={edit @draft}/>
+    <footer>
+      <button class="primary">"Save"</button>
+      <button type="button" on.click={router.push("/orders/{id}")}>"Never mind"</button>
+    </footer>
+  </form>
+}
+
 view SetupFields(edit draft: Draft<Setup>) {
   <Field label="Occasion" value={edit @draft.title} placeholder="Board game night" required/>
   <div class="columns">
