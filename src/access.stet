@@ -4,6 +4,7 @@ import calls
 import fields
 import server/backend { User }
 import server/private_rows { Private }
+import server/store
 import ../share/menu { Choice }
 import ./account
 import ./halves { Want }
@@ -39,6 +40,14 @@ pub fn organizer(user: User) -> Viewer {
 // The newest orders and their ids, newest first.
 pub fn orders(db: State, _viewer: Viewer, limit: Size) -> List<(Text, Order)> {
   db.orders.all().reversed().limit(limit).to_list()
+}
+
+pub fn open_order_ids(db: State, _viewer: Viewer) -> List<Text> {
+  db.orders.all().keys().filter(id => not db.closings.has(id))
+}
+
+pub fn closed_order_ids(db: State, _viewer: Viewer, cursor: Str, limit: Size) -> store.Page<Text> {
+  db.closings.all().reversed().page(cursor, limit, (id, _) => some(copy id))
 }
 
 pub fn order(db: State, _viewer: Viewer, id: Str) -> Order {

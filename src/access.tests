@@ -14,6 +14,7 @@ test "each route keeps users apart" with scenarios {
     :shared("/_calls/account/join"),
     :shared("/_calls/reset/*"),
     :shared("/_calls/orders/*"),
+    :shared("/_calls/overview/list"),
     :shared_input("/_calls/answers/*", "order_id"),
     :shared_input("/_calls/answers/change_guest", "name"),  // Two guests may have the same name.
   ])

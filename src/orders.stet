@@ -1,4 +1,4 @@
-// What members read about the club's orders.
+// What members read about one order.
 import server/backend { User }
 import ../share/boxes { PizzaBox, Side, Slice }
 import ../share/menu { Choice, Menu }
@@ -8,14 +8,6 @@ import ./halves { Half }
 import ./pizzas { Pizza }
 import ./records { Details, Order }
 import ./state { State }
-
-pub data ListedOrder { key id: Text, details: Details }
-
-export query list(user: User, db: State) -> List<ListedOrder> {
-  viewer = access.viewer(user)
-  access.orders(db, viewer, limit: 50)
-    .map(((id, order)) => ListedOrder { id, details: order.details })
-}
 
 // What an organizer agrees to by closing an order.
 pub data Summary { order_id: Text, pizzas: List<Text>, people: Int, slices: Int, spare: Int }

@@ -5,6 +5,7 @@ import ./club { ask, busy_night, close_order, member, organizer, start_order }
 import ./main { play }
 import ./state { game_night }
 import ./orders
+import ./overview
 
 with scenarios
 
@@ -59,7 +60,7 @@ test "an order is started once, even if the reply is lost" with test_tabs {
     tab.set_network(:lost_reply(1))
     tab.click("Open it to the club")
     wait(45s)
-    expect olga.send(Server.orders.list()).size == 1
+    expect olga.send(Server.overview.list(none)).open.size == 1
   })
 }
 

@@ -7,6 +7,7 @@ import ./answers
 import ./closing
 import ./orders
 import ./organizing
+import ./overview
 import ./people
 import ./reset
 import ./state { database }
@@ -25,6 +26,7 @@ pub fn add(edit router: backend.Router) {
   closing.add_routes(edit router)
   orders.add_routes(edit router)
   organizing.add_routes(edit router)
+  overview.add_routes(edit router)
   people.add_routes(edit router)
   reset.add_routes(edit router)
   backend.add_sign_out(edit router, database)
