@@ -1,6 +1,7 @@
 import test_tabs { css }
 import server/scenarios { TestClient, becomes_true, wait }
 import ../share/menu { Topping }
+import ./account { joined }
 import ./club { ask, busy_night, close_order, member, organizer, start_order }
 import ./main { play }
 import ./state { game_night }
@@ -135,5 +136,16 @@ test "calling off an order tells whoever is looking at it, and leaves other orde
       () => ann.is_visible("There's no such order. It may have been called off."),
     )
     expect night.ann.send(Server.orders.one(other)).summary.people == 1
+  })
+}
+
+test "an organizer sees which members have yet to answer" with test_tabs {
+  play(() => {
+    (night, di, _) = (busy_night(), member("Di"), joined("Mal"))
+    tab = night.olga.open_tab(night.path())
+    expect tab.texts(css(".yet-to-answer p")) == ["Admin, Di, Olga"]
+    ask(di, night.id, 1, ["Ham"])
+    expect becomes_true(5s, () => tab.texts(css(".yet-to-answer p")) == ["Admin, Olga"])
+    expect not di.open_tab(night.path()).is_visible("Yet to answer")
   })
 }

@@ -7,7 +7,7 @@ import ./eater_table { EaterTable }
 import ./guests { MyGuests }
 import ./layout { Shell }
 import ./my_slices { MySlices }
-import ./organizer_tools { OrganizerButtons }
+import ./organizer_tools { OrganizerButtons, YetToAnswer }
 import ./ticket { Ticket }
 
 table Section | label: Str {
@@ -29,6 +29,7 @@ view OrderScreen(id: Text, edit show: Section = :boxes) at "/orders/{id}" in She
     <aside class="stack">
       <MySlices order={@order}/>
       <MyGuests order={@order}/>
+      if @order.may_organize { <YetToAnswer order={@order}/> }
     </aside>
     <div class="stack">
       <Totals summary={@order.summary}/>

@@ -6,6 +6,7 @@ import widgets/dialog
 import ../../src/closing
 import ../../src/orders { OrderPage }
 import ../../src/organizing
+import ../../src/people
 
 pub view OrganizerButtons(order: OrderPage) {
   <div class="row">
@@ -52,4 +53,21 @@ view CloseButton(order: OrderPage) {
   <button class="primary" disabled={order.boxes.is_empty()} on.click={await close_order()}>
     <Icon name={icons.lock}/>"Close the order"
   </button>
+}
+
+// The members to chase before closing.
+pub view YetToAnswer(order: OrderPage) {
+  live everyone = Server.people.list()
+  live names = (@everyone else [])
+    .filter(person => person.role != :waiting and not person.is_disabled)
+    .filter(person => not order.eaters.any(eater => eater.id == person.id))
+    .map(person => person.name)
+    .sorted()
+
+  if not @names.is_empty() {
+    <div class="card stack yet-to-answer">
+      <h2>"Yet to answer"</h2>
+      <p class="muted">{@names.join(", ")}</p>
+    </div>
+  }
 }
