@@ -43,3 +43,4 @@
 - A topping can leave an open order's menu unless it's all that someone would eat. The organizer is told who.
 - An order can't be given a date that's over in every time zone. A date never closes an order by itself.
 - Calling off an open order deletes it and its answers. A closed order is kept for good.
+- People can change their own name, and every order then shows the new one, even a closed one.
