@@ -26,6 +26,16 @@ fieldset[name=code] { display: contents }
 
 .order { display: grid; gap: 1.5rem; grid-template-columns: minmax(0, 1fr); align-items: start }
 @media (min-width: 56rem) { .order { gap: 2rem; grid-template-columns: 21rem minmax(0, 1fr) } }
+.order .stats { display: grid; grid-template-columns: repeat(4, 1fr); gap: 1rem }
+.order .stats > div { border: 0; padding-top: 0 }
+
+.note {
+  margin-block: 1rem 1.5rem;
+  padding: 0.625rem 1rem;
+  border-radius: var(--radius);
+  background: var(--cardboard);
+  overflow-wrap: anywhere;
+}
 
 .box-number {
   padding: 0.125rem 0.5rem;

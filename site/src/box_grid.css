@@ -1,7 +1,7 @@
 .boxes {
   display: grid;
-  grid-template-columns: repeat(auto-fill, minmax(13.5rem, 1fr));
-  gap: 1rem;
+  grid-template-columns: repeat(auto-fill, minmax(min(13.5rem, 45%), 1fr));
+  gap: clamp(0.625rem, 2vw, 1rem);
   margin: 0;
   padding: 0;
   list-style: none;
