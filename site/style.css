@@ -21,6 +21,10 @@
 .sign-in-again::backdrop { background: var(--background) }
 fieldset[name=code] { display: contents }
 
+.columns { align-items: start }
+h1 { overflow-wrap: anywhere }
+.empty > svg { width: 3rem; height: 3rem; color: var(--primary-text) }
+
 .setup { width: 100%; max-width: 40rem; margin-inline: auto; --column-width: 10rem }
 .toppings-field { display: grid; gap: 0.5rem; --gap: 0.375rem }
 
@@ -30,6 +34,7 @@ fieldset[name=code] { display: contents }
 .order .stats > div { border: 0; padding-top: 0 }
 
 .note {
+  max-width: none;
   margin-block: 1rem 1.5rem;
   padding: 0.625rem 1rem;
   border-radius: var(--radius);
@@ -55,3 +60,6 @@ fieldset[name=code] { display: contents }
 .eaters .portions { gap: 0.25rem; padding-block: 0.25rem; white-space: nowrap }
 
 @media print { .order > aside, [role=tablist] { display: none } .order { display: block } }
+
+/* On a phone, the ticket comes first while it's being read out. */
+@media (width < 56rem) { .order:has(.ticket) > aside { order: 1 } }

@@ -131,10 +131,10 @@ test "closing leads to the ticket, which counts the pizzas of each kind" with te
     tab.click("Close it")
 
     lines: List<Text> = ["2 × Whole Cheese", "1 × Whole Ham", "1 × Half Olive, half Cheese"]
-    expect tab.is_visible("4 pizzas, cut into 8 slices")
+    expect tab.is_visible("4 pizzas, 8 slices to a pizza")
       and tab.texts(css(".ticket strong")) == lines
     expect tab.texts(css(".ticket small")) == ["Boxes 1, 2", "Box 3", "Box 4"]
     tab.click("Copy as text")
-    expect tab.copied() == "4 pizzas, cut into 8 slices:\n{lines.join("\n")}"
+    expect tab.copied() == "4 pizzas, 8 slices to a pizza:\n{lines.join("\n")}"
   })
 }

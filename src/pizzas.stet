@@ -31,7 +31,7 @@ pub fn plan(menu: Menu, wants: [Want]) -> List<Pizza> {
   pack(halves.build(menu.toppings, u8(menu.slices_per_pizza / 2), pickiest_first))
 }
 
-// Makes as many whole pizzas as it can, and puts those first.
+// Pairs matching halves into whole pizzas first, and then pairs whatever is left.
 fn pack(built: [Half]) -> List<Pizza> {
   claim every id: Text {
     result.sum(pizza => pizza.slices_for(id)) == built.sum(half => half.slices_for(id))

@@ -1,6 +1,6 @@
-// The page. Each screen is a view with an address. To add one, write it in a file of its own and
-// import that file here.
+// The page. Each screen is a view with an address, in one of the files that's imported here.
 import calls { CallError }
+import icons { Icon }
 import router
 import site
 import ./layout { Layout }
@@ -12,7 +12,6 @@ import ./reset_screens
 import ./setup_screens
 import ./welcome { Welcome }
 
-// The page's settings, which an ordinary app leaves as they are.
 const config = site.Config {}
 
 // This takes a screen's place if there's no such address, or if a query that the screen awaits is
@@ -23,6 +22,7 @@ view ErrorPage(error: CallError) at else in Layout {
     <Welcome/>
   } else {
     <div class="empty">
+      <Icon name={if error.kind is :forbidden { icons.door_closed } else { icons.pizza }}/>
       <h1>{error.message}</h1>
       if not router.segments().is_empty() { <a href="/">"Go to the orders"</a> }
     </div>

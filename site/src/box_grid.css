@@ -8,15 +8,17 @@
 }
 
 .box {
+  position: relative;
   display: grid;
   align-content: start;
   gap: 0.625rem;
-  padding: 0.875rem;
+  padding: 1.5rem 0.875rem 0.875rem;
   border-radius: var(--radius);
   background: var(--cardboard);
   box-shadow: inset 0 0 0 1px #0000000f, 0 3px 0 #0000001a;
 }
 .box :global(.pizza) { order: -1; max-width: 16rem; margin-inline: auto }
+.box-number { position: absolute; inset-block-start: 0.5rem; inset-inline-start: 0.5rem }
 .box h3 { margin: 0; font-size: 1.0625rem; line-height: 1.4; overflow-wrap: anywhere }
 
 .shares { display: flex; flex-wrap: wrap; gap: 0.25rem; margin: 0; font-size: 0.8125rem }

@@ -18,6 +18,12 @@ pub view BoxGrid(boxes: List<PizzaBox>) {
       </li>
     }
   </ul>
+  if not boxes.is_empty() {
+    <small class="muted">
+      "Each half gets the topping that covers the most slices still wanted. "
+      "Yours have green tags, and faded ones are spare."
+    </small>
+  }
 }
 
 view Shares(side: Side, names_topping: Bool) {

@@ -19,3 +19,8 @@
 
 .thumbnails { display: grid; grid-template-columns: repeat(5, 1fr); place-items: center; margin-block: 0.5rem; font-weight: 600 }
 .empty-plate { width: 90%; aspect-ratio: 1; margin: 5%; border: 2px dashed var(--input); border-radius: 50% }
+.badge { padding: 0.25rem 0.75rem; font-weight: 600 }
+.badge.primary { background: var(--primary); color: var(--primary-foreground) }
+
+.alert { max-width: none; margin-bottom: 1.25rem }
+section > h2 { margin-block: 0.5rem 1rem }

@@ -9,6 +9,10 @@ data Line { key name: Text, box_numbers: List<Text> }
 
 fn Line.wording(self) -> Text { "{@box_numbers.size} × {@name}" }
 
+fn Line.boxes(self) -> Text {
+  "{if @box_numbers.size == 1 { "Box" } else { "Boxes" }} {@box_numbers.join(", ")}"
+}
+
 fn lines_of(boxes: [PizzaBox]) -> List<Line> {
   var numbers = Map<Text, List<Text>>()
   for box in boxes { numbers.get_or_insert(box.name(), []).push("{box.number}") }
@@ -17,7 +21,8 @@ fn lines_of(boxes: [PizzaBox]) -> List<Line> {
 
 pub view Ticket(order: OrderPage) {
   live lines = lines_of(order.boxes)
-  live total = "{order.boxes.size.with_noun("pizza", "pizzas")}, cut into {order.details.menu.slices_per_pizza} slices"
+  live pizzas = order.boxes.size.with_noun("pizza", "pizzas")
+  live total = "{@pizzas}, {order.details.menu.slices_per_pizza} slices to a pizza"
 
   fn copy_order() {
     if await Clipboard.write("{@total}:\n{@lines.map(line => line.wording()).join("\n")}") {
@@ -36,9 +41,7 @@ pub view Ticket(order: OrderPage) {
       <label>
         <input type="checkbox" data-never-store=""/>
         <strong>{line.wording()}</strong>
-        <small>
-          "{if line.box_numbers.size == 1 { "Box" } else { "Boxes" }} {line.box_numbers.join(", ")}"
-        </small>
+        <small>{line.boxes()}</small>
       </label>
     }
     <p class="muted">"Tick each line as you read it out, and ask them to number the boxes."</p>
