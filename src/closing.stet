@@ -8,13 +8,13 @@ import ./state { State }
 
 export mutation close(user: User, edit db: State, edit tx: Tx, seen: Seen<Summary>) {
   (organizer, id) = (access.organizer(user), seen.value.order_id)
-  _ = access.open_order(db, organizer, id)
+  menu = access.open_order(db, organizer, id).details.menu
+  (pizzas, eaters) = (access.pizzas_of(db, organizer, id), access.eaters(db, organizer, id))
   seen.check_unchanged(
-    orders.page(db, organizer, id).summary,
+    orders.summarize(id, orders.boxed(pizzas, menu, eaters), eaters),
     message: "The order has just changed, so it's still open. Look it over, and close it again.",
   )
 
-  pizzas = access.pizzas_of(db, organizer, id)
   if pizzas.is_empty() {
     fail calls.invalid("Nobody has answered yet, so there's nothing to order.")
   }

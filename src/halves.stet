@@ -4,6 +4,8 @@
 // The slices that someone still wants, and the toppings that they'd eat.
 pub data Want { eater_id: Text, slices: u8, toppings: List<Text> }
 
+fn Want.would_take(self, topping: Str) -> Bool { @slices > 0 and @toppings.has(topping) }
+
 // `eater_ids` has an id for each slice that's taken. The half's other slices are spare.
 pub data Half { topping: Text, eater_ids: List<Text> = [] }
 
@@ -84,7 +86,7 @@ fn most_wanted(menu: [Text], waiting: [Want]) -> Text? {
       most == 0
     }
 
-    covered = waiting.sum(want => if want.toppings.has(topping) { Int(want.slices) } else { 0 })
+    covered = waiting.sum(want => if want.would_take(topping) { Int(want.slices) } else { 0 })
     if covered > most { (best, most) = (some(topping), covered) }
   }
 
@@ -100,7 +102,7 @@ fn serve(edit waiting: List<Want>, topping: Str, half_size: u8) -> Half {
 
   var half = Half { topping }
   while half.eater_ids.size < half_size {
-    next = waiting.find_where(want => want.slices > 0 and want.toppings.has(topping)) else break
+    next = waiting.find_where(want => want.would_take(topping)) else break
     waiting[next].slices -= 1
     half.eater_ids.push(waiting[next].eater_id)
   }

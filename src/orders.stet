@@ -46,7 +46,7 @@ pub fn page(db: State, viewer: Viewer, id: Str) -> OrderPage {
   }
 }
 
-fn summarize(order_id: Str, packed: [PizzaBox], eaters: [Eater]) -> Summary {
+pub fn summarize(order_id: Str, packed: [PizzaBox], eaters: [Eater]) -> Summary {
   Summary {
     order_id,
     pizzas: packed.map(box => box.name()),
@@ -67,7 +67,7 @@ fn usual_choice(db: State, viewer: Viewer, menu: Menu) -> Choice? {
   none
 }
 
-fn boxed(planned: [Pizza], menu: Menu, eaters: [Eater]) -> List<PizzaBox> {
+pub fn boxed(planned: [Pizza], menu: Menu, eaters: [Eater]) -> List<PizzaBox> {
   labels =
     Map.of(eaters, it => (it.id, Slice { eater_id: it.id, name: it.name, is_mine: it.is_mine }))
   List.filled_by(planned.size, i => PizzaBox {

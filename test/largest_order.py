@@ -1,0 +1,75 @@
+#!/usr/bin/env python3
+"""Puts the largest order that's allowed through the built server, and reads it after a restart."""
+import collections
+import contextlib
+import json
+import os
+import subprocess
+import time
+import urllib.request
+import uuid
+
+URL = os.environ["URL"]
+LOGIN = {"email": "admin@example.com", "password": "a-long-test-password"}
+PEOPLE, SLICES = 200, 24
+MENU = [f"{number:040}" for number in range(20)]
+
+browser = urllib.request.build_opener(
+    urllib.request.ProxyHandler({}), urllib.request.HTTPCookieProcessor()
+)
+
+
+def call(name, **arguments):
+    headers = {"Content-Type": "application/json", "Idempotency-Key": str(uuid.uuid4()), "Origin": URL}
+    request = urllib.request.Request(f"{URL}/_calls/{name}", json.dumps(arguments).encode(), headers)
+    return json.load(browser.open(request, timeout=30))
+
+
+def wait_until_serving():
+    for _ in range(300):
+        try:
+            return browser.open(f"{URL}/healthz", timeout=5)
+        except OSError:
+            time.sleep(0.1)
+    raise SystemExit("The server didn't start.")
+
+
+@contextlib.contextmanager
+def server():
+    settings = {"ADMIN_EMAIL": LOGIN["email"], "ADMIN_PASSWORD": LOGIN["password"]}
+    process = subprocess.Popen([os.environ["PROGRAM"]], env=os.environ | settings)
+    try:
+        wait_until_serving()
+        call("account/sign_in", **LOGIN)
+        yield
+    finally:
+        process.kill()
+        process.wait()
+
+
+# Each guest ticks all but one of the toppings, and a half is one slice, which is the most work.
+ticks = {f"{n:0100}": [it for it in MENU if it != MENU[n % 20]] for n in range(PEOPLE)}
+
+with server():
+    setup = {"title": "Feast", "date": "2999-01-01", "toppings": MENU, "slices_per_pizza": 2}
+    order_id = call("organizing/start", typed=setup)
+    for name, toppings in ticks.items():
+        guest = {"name": name, "choice": {"slices": SLICES, "toppings": toppings}}
+        call("answers/add_guest", order_id=order_id, guest=guest)
+
+    began = time.monotonic()
+    planned = call("orders/one", id=order_id)
+    print(f"Planning took {time.monotonic() - began:.2f} s.")
+    call("closing/close", seen=planned["summary"])
+
+with server():
+    closed = call("orders/one", id=order_id)
+
+assert closed["closed"] and closed["boxes"] == planned["boxes"]
+served = collections.Counter()
+for box in closed["boxes"]:
+    for side in box["left"], box["right"]:
+        for piece in side["taken"]:
+            assert side["topping"] in ticks[piece["name"]]
+            served[piece["name"]] += 1
+assert served == {name: SLICES for name in ticks}
