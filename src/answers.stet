@@ -2,8 +2,8 @@
 import calls { Edit, Seen }
 import server/backend { Tx, User }
 import server/private_rows { Private }
-import ../share/menu { Choice, Menu, Ticks }
-import ./access { Eater, Viewer }
+import ../share/menu { Choice, Menu }
+import ./access { Eater }
 import ./records { Answer, Name }
 import ./state { State }
 
@@ -30,14 +30,17 @@ export mutation choose(
 
 pub data Guest { name: Name, choice: Choice }
 
+fn as_guest(eater: Eater?) -> Guest? {
+  Eater { name, host, choice, .. } = try eater
+  if host is none { none } else { Guest { name, choice: try choice } }
+}
+
 export mutation add_guest(user: User, edit db: State, edit tx: Tx, order_id: Text, guest: Guest) {
   viewer = access.viewer(user)
   choice = on_the_menu(guest.choice, access.open_order(db, viewer, order_id).details.menu)
   check_has_room(db, order_id)
-  db.answers.insert((order_id, tx.new_id()), Private(viewer.id, Answer {
-    choice,
-    guest_name: guest.name,
-  }))
+  answer = Answer { choice, guest_name: guest.name }
+  db.answers.insert((order_id, tx.new_id()), Private(viewer.id, answer))
 }
 
 export mutation change_guest(
@@ -49,11 +52,10 @@ export mutation change_guest(
 ) -> Guest {
   viewer = access.viewer(user)
   menu = access.open_order(db, viewer, order_id).details.menu
-  some(Eater { name, choice: some(saved), host: some(_), .. }) = access.eater_to(
-    :change, db, viewer, order_id, id,
-  ) else fail calls.not_found("That guest is no longer in the order.")
+  saved = as_guest(access.eater_to(:change, db, viewer, order_id, id))
+    else fail calls.not_found("That guest is no longer in the order.")
 
-  typed = change.over(Guest { name, choice: saved })
+  typed = change.over(saved)
   choice = on_the_menu(typed.choice, menu)
   db.answers.put((order_id, id), Private(viewer.id, Answer { choice, guest_name: typed.name }))
   Guest { name: typed.name, choice }

@@ -33,10 +33,10 @@ pub fn bring(host: TestClient, order_id: Str, name: Str, slices: Int, toppings: 
   host.send(Server.answers.add_guest(order_id, Guest { name, choice: Choice { slices, toppings } }))
 }
 
-// Changes a guest's answer from one slice of cheese to two.
+// Changes a guest's answer from one slice of cheese to two of cheese or ham.
 pub fn give_seconds(host: TestClient, order_id: Str, name: Str) {
   guest = Guest { name, choice: Choice { slices: 1, toppings: ["Cheese"] } }
-  change = Edit.of(guest, Guest { name, choice: Choice { ..guest.choice, slices: 2 } })
+  change = Edit.of(guest, Guest { name, choice: Choice { slices: 2, toppings: ["Cheese", "Ham"] } })
   _ = host.send(Server.answers.change_guest(order_id, eater_named(host, order_id, name).id, change))
 }
 

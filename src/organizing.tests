@@ -149,3 +149,19 @@ test "an organizer sees which members have yet to answer" with test_tabs {
     expect not di.open_tab(night.path()).is_visible("Yet to answer")
   })
 }
+
+test "a member whose topping leaves the menu as they answer is asked for another" with test_tabs {
+  play(() => {
+    olga = organizer()
+    id = start_order(olga)
+    tab = member("Ann").open_tab("/orders/{id}")
+    tab.click("Olive")
+    set_toppings(olga, id, ["Ham", "Corn"])
+    wait(2s)
+    tab.click("Count me in")
+    expect tab.is_visible("Nothing that you ticked is on the menu now. Tick another topping.")
+    tab.click("Corn")
+    tab.click("Count me in")
+    expect tab.has_text(css(".my-slices"), "You ticked Corn.")
+  })
+}
