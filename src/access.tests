@@ -3,7 +3,7 @@ import server/request_search
 import server/scenarios { TestClient, anonymous }
 import server/two_worlds
 import ./account { joined, signed_in }
-import ./club { ask, bring, give_seconds, close_order, first_choice, member, start_order }
+import ./club { ask, bring, give_seconds, call_off, close_order, first_choice, member, start_order }
 import ./main { play }
 import ./people { invited }
 
@@ -109,6 +109,7 @@ fn set_up_users(name: Str) -> Customer {
   (closed_id, order_id) = (start_order(clerk), start_order(clerk))
   ask(user, closed_id, 1, ["Ham"])
   close_order(clerk, closed_id)
+  call_off(clerk, start_order(clerk))
   ask(leaver, order_id, 2, ["Ham"])
   answer_with_a_guest(user, order_id, "guest-{name}")
   Customer {

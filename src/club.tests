@@ -49,6 +49,10 @@ pub fn close_order(by: TestClient, id: Str) {
   by.send(Server.closing.close(Seen.of(by.send(Server.orders.one(id)).summary)))
 }
 
+pub fn call_off(by: TestClient, id: Str) {
+  by.send(Server.organizing.cancel(Seen.of(by.send(Server.orders.one(id)).summary)))
+}
+
 pub data Night { id: Text, olga: TestClient, ann: TestClient, bo: TestClient, cy: TestClient }
 
 // An open order with three answers. Worked out by hand, its halves are these:

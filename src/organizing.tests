@@ -2,7 +2,7 @@ import test_tabs { css }
 import server/scenarios { TestClient, becomes_true, wait }
 import ../share/menu { Topping }
 import ./account { joined }
-import ./club { ask, busy_night, close_order, member, organizer, start_order }
+import ./club { ask, busy_night, call_off, close_order, member, organizer, start_order }
 import ./main { play }
 import ./state { game_night }
 import ./orders
@@ -76,10 +76,6 @@ test "a member isn't offered a new order, and can't start one" with test_tabs {
 fn set_toppings(by: TestClient, id: Str, toppings: List<Topping>) {
   change = Edit.of(Setup(game_night()), Setup(game_night(toppings)))
   _ = by.send(Server.organizing.update(id, change))
-}
-
-fn call_off(by: TestClient, id: Str) {
-  by.send(Server.organizing.cancel(Seen.of(by.send(Server.orders.one(id)).summary)))
 }
 
 test "the pizzas follow a change of size, even after the order's date" with test_tabs {

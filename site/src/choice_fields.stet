@@ -14,7 +14,7 @@ pub view ToppingTicks(edit ticks: Draft<Ticks>, menu: Menu) {
         <span>{topping}</span>
       </label>
     }
-    <button type="button" class="link" on.click={@ticks.set(menu.toppings)}>
+    <button type="button" class="link" on.click={@ticks.set(copy menu.toppings)}>
       "Anything is fine"
     </button>
   </fieldset>

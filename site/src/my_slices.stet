@@ -50,7 +50,7 @@ view FinalSlices(order: OrderPage, me: Eater?) {
 
 view ChoiceForm(order: OrderPage, saved: Choice?, on.close) {
   var draft = Draft.of(saved).preset((edit new) => {
-    if saved is none and order.usual is some(usual) { new.set(usual) }
+    if saved is none and order.usual is some(usual) { new.set(copy usual) }
     new.switch(true)
   })
 

@@ -27,6 +27,8 @@ view CancelButton(order: OrderPage) {
       is_destructive: true,
     )
     if not is_sure { return }
+
+    // allow(unchecked-edit): Answers keep coming in, so what counts is what the question showed.
     await Server.organizing.cancel(Seen.of(shown))
     router.replace("/")
   }
@@ -35,7 +37,6 @@ view CancelButton(order: OrderPage) {
 }
 
 view CloseButton(order: OrderPage) {
-  // Answers keep coming in as the organizer watches, so what counts is what the question showed.
   fn close_order() {
     shown = copy order.summary
     pizzas = shown.pizzas.size.with_noun("pizza", "pizzas")
@@ -46,6 +47,8 @@ view CloseButton(order: OrderPage) {
       decline: "Not yet",
     )
     if not is_sure { return }
+
+    // allow(unchecked-edit): Answers keep coming in, so what counts is what the question showed.
     await Server.closing.close(Seen.of(shown))
     router.replace("/orders/{shown.order_id}?show=ticket")
   }
