@@ -3,7 +3,9 @@ import server/request_search
 import server/scenarios { TestClient, anonymous }
 import server/two_worlds
 import ./account { joined, signed_in }
-import ./club { ask, bring, give_seconds, call_off, close_order, first_choice, member, start_order }
+import ./club {
+  ask, bring, give_seconds, call_off, close_order, first_choice, member, set_toppings, start_order,
+}
 import ./main { play }
 import ./people { invited }
 
@@ -110,6 +112,7 @@ fn set_up_users(name: Str) -> Customer {
   ask(user, closed_id, 1, ["Ham"])
   close_order(clerk, closed_id)
   call_off(clerk, start_order(clerk))
+  set_toppings(clerk, order_id, ["Cheese", "Ham"])
   ask(leaver, order_id, 2, ["Ham"])
   answer_with_a_guest(user, order_id, "guest-{name}")
   Customer {

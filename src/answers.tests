@@ -7,6 +7,9 @@ import ./club {
 }
 import ./main { play }
 import ./orders
+import ./organizing
+import ./setup { Setup }
+import ./state { game_night }
 
 with scenarios
 
@@ -116,6 +119,15 @@ test "last time's answer is offered, but doesn't count until it's sent" with tes
     expect tab.texts(css(".stats dd")) == ["0", "0", "0", "0"]
     tab.click("Count me in")
     expect tab.is_visible("You're in for 3 slices")
+  })
+}
+
+test "last time's answer isn't offered if this menu has none of it" {
+  play(() => {
+    night = busy_night()
+    id = night.olga.send(Server.organizing.start(Setup(game_night(["Olive", "Corn"]))))
+    expect night.ann.send(Server.orders.one(id)).usual is none
+    expect night.bo.send(Server.orders.one(id)).usual == Choice { slices: 3, toppings: ["Olive"] }
   })
 }
 

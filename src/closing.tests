@@ -93,6 +93,8 @@ test "an answer that comes in while the organizer confirms makes them look again
     expect tab.is_visible("Order 3 pizzas for 4 people?")
     tab.click("Close it")
     expect tab.has_text(css("hgroup"), "Closed by Olga") and not tab.is_visible("Close the order")
+    tab.click("Who eats what")
+    expect tab.count(css("tbody strong")) == 4 and tab.count(css("tbody button")) == 0
   })
 }
 

@@ -45,6 +45,11 @@ pub fn eater_named(viewer: TestClient, order_id: Str, name: Str) -> Eater {
   eaters.first_where(eater => eater.name == name) else panic("{name} hasn't answered")
 }
 
+pub fn set_toppings(by: TestClient, id: Str, toppings: List<Topping>) {
+  change = Edit.of(Setup(game_night()), Setup(game_night(toppings)))
+  _ = by.send(Server.organizing.update(id, change))
+}
+
 pub fn close_order(by: TestClient, id: Str) {
   by.send(Server.closing.close(Seen.of(by.send(Server.orders.one(id)).summary)))
 }

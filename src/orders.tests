@@ -49,6 +49,11 @@ test "each slice is drawn with its topping and its eater" with scenarios, test_t
     expect tab.texts(css(".slice text")).join(" ") == "An An An An An Bo Cy Cy Bo Bo Ol"
     expect tab.texts(css(".slice.mine text")) == ["Bo", "Bo", "Bo"]
 
+    // Each eighth of the circle has one slice in each of the two boxes.
+    for eighth in 0..8 {
+      expect tab.count(css(".slice[transform^='rotate(-{eighth * 45 + 22}.5)']")) == 2
+    }
+
     // There are three pieces on a slice, and only olives are drawn as rings here.
     expect tab.count(css(".slice circle[stroke]")) == 4 * 3
     expect tab.count(css(".slice.spare circle[stroke]")) == 0

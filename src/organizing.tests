@@ -1,9 +1,11 @@
 import test_tabs { css }
 import server/scenarios { TestClient, becomes_true, wait }
-import ../share/menu { Topping }
 import ./account { joined }
-import ./club { ask, busy_night, call_off, close_order, member, organizer, start_order }
+import ./club {
+  ask, busy_night, call_off, close_order, member, organizer, set_toppings, start_order,
+}
 import ./main { play }
+import ./people { invited }
 import ./state { game_night }
 import ./orders
 import ./overview
@@ -73,11 +75,6 @@ test "a member isn't offered a new order, and can't start one" with test_tabs {
   })
 }
 
-fn set_toppings(by: TestClient, id: Str, toppings: List<Topping>) {
-  change = Edit.of(Setup(game_night()), Setup(game_night(toppings)))
-  _ = by.send(Server.organizing.update(id, change))
-}
-
 test "the pizzas follow a change of size, even after the order's date" with test_tabs {
   play(() => {
     night = busy_night()
@@ -101,6 +98,21 @@ test "a topping can leave the menu, unless it's all that someone would eat" {
 
     // A second organizer's form was opened before that change.
     expect set_toppings(organizer("Otto"), night.id, ["Ham"]) fails e
+      and e.code == "changed_elsewhere"
+  })
+}
+
+test "an order can't be moved into the past, or called off from a screen that's behind" {
+  play(() => {
+    olga = organizer()
+    (id, saved) = (start_order(olga), Setup(game_night()))
+    last_month = Setup { ..saved, date: saved.date.plus_months(-1) else panic("that's a date") }
+    expect olga.send(Server.organizing.update(id, Edit.of(saved, last_month))) fails e
+      and e.message == "That date has already passed."
+
+    unanswered = olga.send(Server.orders.one(id)).summary
+    ask(member("Ann"), id, 2, ["Ham"])
+    expect olga.send(Server.organizing.cancel(Seen.of(unanswered))) fails e
       and e.code == "changed_elsewhere"
   })
 }
@@ -138,6 +150,7 @@ test "calling off an order tells whoever is looking at it, and leaves other orde
 test "an organizer sees which members have yet to answer" with test_tabs {
   play(() => {
     (night, di, _) = (busy_night(), member("Di"), joined("Mal"))
+    night.olga.send(Server.people.set_disabled(invited("Ed").1, true))
     tab = night.olga.open_tab(night.path())
     expect tab.texts(css(".yet-to-answer p")) == ["Admin, Di, Olga"]
     ask(di, night.id, 1, ["Ham"])
