@@ -16,7 +16,7 @@
 4. Every slice that's ordered is either one person's or shown as spare.
 5. Once an order is closed, its pizzas, its menu and its answers never change.
 6. Nobody else can choose your slices or tick a topping for you.
-7. Only an organizer starts, edits, cancels or closes an order.
+7. Only an organizer starts, edits, calls off or closes an order.
 8. Nobody's answer is left without a topping that's on the menu.
 9. Only you and the organizers can read your list of ticks. Other members see what you're getting,
    and may guess more from how the pizzas change.
@@ -25,9 +25,9 @@
 | Who | May see | May do |
 |-|-|-|
 | A visitor | The sign-in form | Make an account, sign in, reset a password |
-| Someone waiting | Their own name | Change their password |
+| Someone waiting | Their own name | Change their name or password |
 | A member | Every order, its pizzas and who eats what | Answer an open order for themselves and their guests, and change or withdraw those answers |
-| An organizer | Also everyone's ticks and email addresses, and who hasn't answered | Also start, edit, cancel and close any order, remove any answer from an open one, and invite, let in or disable members |
+| An organizer | Also everyone's ticks and email addresses, and who hasn't answered | Also start, edit, call off and close any order, remove any answer from an open one, and invite, let in or disable members |
 | An admin | The same | Also give out roles, and demote or disable organizers and other admins |
 
 ## Other rules
@@ -44,3 +44,4 @@
 - An order can't be given a date that's over in every time zone. A date never closes an order by itself.
 - Calling off an open order deletes it and its answers. A closed order is kept for good.
 - People can change their own name, and every order then shows the new one, even a closed one.
+- Disabling someone leaves their answers in place. An organizer can take those out of an open order.
