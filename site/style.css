@@ -29,7 +29,7 @@ h1 { overflow-wrap: anywhere }
 .toppings-field { display: grid; gap: 0.5rem; --gap: 0.375rem }
 
 .order { display: grid; gap: 1.5rem; grid-template-columns: minmax(0, 1fr); align-items: start }
-@media (min-width: 56rem) { .order { gap: 2rem; grid-template-columns: 21rem minmax(0, 1fr) } }
+@media (min-width: 56rem) { .order { gap: 2rem; grid-template-columns: 23rem minmax(0, 1fr) } }
 .order .stats { display: grid; grid-template-columns: repeat(4, 1fr); gap: 1rem }
 .order .stats > div { border: 0; padding-top: 0 }
 
