@@ -35,6 +35,7 @@ Nothing about the page is proved, and nor are the counts of spare slices. Tests 
 - The page calls src/overview, orders, answers, organizing and closing.stet. The other exports are for accounts.
 - site/src/ is the page, which starts in app.stet, and share/ has what both sides use.
 - The .tests files are the tests. Most begin from the order in src/club.tests.
+- test/ has the scripts that run the built server, and scripts/chromium starts the browser for test/play.sh.
 
 The page uses Stet's look, icons, data table, dialogs, tabs, menus, toasts and MultiSelect. Members tick plain checkboxes and not a MultiSelect, so that they see the whole menu at once.
 
