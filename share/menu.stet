@@ -29,11 +29,17 @@ pub fn Choice.fits(self, menu: Menu) -> Bool {
   @toppings.any(topping => menu.toppings.has(topping))
 }
 
+// It has the same number of slices, every tick that's on the menu, and no other tick.
+pub spec fn Choice.is_as_given(self, given: Choice, menu: Menu) -> Bool {
+  @slices == given.slices and every topping: Topping {
+    @toppings.has(topping) == (given.toppings.has(topping) and menu.toppings.has(topping))
+  }
+}
+
 // Keeps just the ticks that are on the menu, in its order. Returns none if that leaves nothing.
 pub fn Choice.limited_to(self, menu: Menu) -> Choice? {
-  claim if result is some(kept) {
-    kept.slices == @slices and every topping in kept.toppings { @toppings.has(topping) }
-  }
+  claim (result is not none) == @fits(menu)
+  claim if result is some(kept) { kept.is_as_given(self, menu) }
 
   toppings = try Ticks.of(menu.toppings.filter(topping => @toppings.has(topping)))
   Choice { slices: @slices, toppings }

@@ -5,10 +5,32 @@ import server/private_rows { Private }
 import ../share/menu { Choice, Menu }
 import ./access { Eater }
 import ./records { Answer, Name }
+import ./roles { Role }
 import ./state { State }
 
 // An open order is planned again each time that it's shown, which this keeps quick.
 const max_eaters = 200
+
+// It's from a member, to an open order, and ticks something on that order's menu.
+spec fn is_valid(choice: Choice, user: User, db: State, order_id: Str) -> Bool {
+  user.role > Role.waiting.rank() and db.open_menu(order_id) is some(menu) and choice.fits(menu)
+}
+
+spec fn has_room(db: State, order_id: Str) -> Bool { db.answers.count_in(:under(order_id)) < 200 }
+
+spec fn has_place_for(user: User, db: State, order_id: Str) -> Bool {
+  stored = db.answers.row((order_id, user.id)) else return has_room(db, order_id)
+  stored.owner == user.id
+}
+
+// That one answer now says what was given, and every other is as it was.
+spec fn has_saved(db: State, before: State, order_id: Str, eater_id: Str, given: Answer) -> Bool {
+  db.answer(order_id, eater_id) is some(saved)
+    and db.open_menu(order_id) is some(menu)
+    and saved.choice.is_as_given(given.choice, menu)
+    and saved.guest_name == given.guest_name
+    and db.answers.differs_only_at(before.answers, (order_id, eater_id))
+}
 
 // Sets the user's own choice, which is none until they first answer.
 export mutation choose(
@@ -17,6 +39,18 @@ export mutation choose(
   order_id: Text,
   change: Edit<Choice?>,
 ) -> Choice? {
+  // `over` returns what was typed, unless the form began from some other answer.
+  spec was = (old db).answer(order_id, user.id)?.choice
+  claim succeeds
+    == (change.over(was) returns some(given)
+      and is_valid(given, user, old db, order_id)
+      and has_place_for(user, old db, order_id))
+
+  claim if succeeds and change.over(was) returns some(given) {
+    has_saved(db, old db, order_id, user.id, Answer { choice: given })
+      and result == db.answer(order_id, user.id)?.choice
+  }
+
   viewer = access.viewer(user)
   menu = access.open_order(db, viewer, order_id).details.menu
   saved = access.eater_to(:change, db, viewer, order_id, viewer.id)
@@ -30,12 +64,29 @@ export mutation choose(
 
 pub data Guest { name: Name, choice: Choice }
 
+// This is none unless the user brought that guest.
+spec fn guest_of(db: State, user: User, order_id: Str, id: Str) -> Guest? {
+  if db.answers.row((order_id, id))?.owner != user.id { return none }
+  answer = try db.answer(order_id, id)
+  Guest { name: try answer.guest_name, choice: answer.choice }
+}
+
 fn as_guest(eater: Eater?) -> Guest? {
   Eater { name, host, choice, .. } = try eater
   if host is none { none } else { Guest { name, choice: try choice } }
 }
 
 export mutation add_guest(user: User, edit db: State, edit tx: Tx, order_id: Text, guest: Guest) {
+  claim succeeds == (is_valid(guest.choice, user, old db, order_id) and has_room(old db, order_id))
+  claim if succeeds {
+    any id: Text {
+      (old db).answer(order_id, id) is none and has_saved(db, old db, order_id, id, Answer {
+        choice: guest.choice,
+        guest_name: guest.name,
+      })
+    }
+  }
+
   viewer = access.viewer(user)
   choice = on_the_menu(guest.choice, access.open_order(db, viewer, order_id).details.menu)
   check_has_room(db, order_id)
@@ -50,6 +101,16 @@ export mutation change_guest(
   id: Text,
   change: Edit<Guest>,
 ) -> Guest {
+  spec was = guest_of(old db, user, order_id, id)
+  claim succeeds
+    == (was is some(guest)
+      and change.over(guest) returns given
+      and is_valid(given.choice, user, old db, order_id))
+  claim if succeeds and was is some(guest) and change.over(guest) returns given {
+    has_saved(db, old db, order_id, id, Answer { choice: given.choice, guest_name: given.name })
+      and result == guest_of(db, user, order_id, id)
+  }
+
   viewer = access.viewer(user)
   menu = access.open_order(db, viewer, order_id).details.menu
   saved = as_guest(access.eater_to(:change, db, viewer, order_id, id))
@@ -62,6 +123,11 @@ export mutation change_guest(
 }
 
 export mutation remove(user: User, edit db: State, order_id: Text, seen: Seen<Eater>) {
+  spec key = (order_id, seen.value.id)
+  claim if succeeds {
+    db.answers.row(key) is none and db.answers.differs_only_at((old db).answers, key)
+  }
+
   viewer = access.viewer(user)
   _ = access.open_order(db, viewer, order_id)
   eater_id = seen.value.id

@@ -4,7 +4,7 @@ import server/members
 import server/private_rows { Private }
 import server/saved_state { Tx }
 import server/store
-import ../share/menu { Choice }
+import ../share/menu { Choice, Menu }
 import ./audit
 import ./records { Answer, Closing, Name, Order }
 import ./roles { Role }
@@ -23,6 +23,17 @@ pub type State {
 }
 
 pub State is store.Tables
+
+// A saved answer, as claims read it. This never runs, so it can't give one away.
+pub spec fn State.answer(self, order_id: Str, eater_id: Str) -> Answer? {
+  stored = try @answers.row((order_id, eater_id))
+  stored.read(private_rows.read_as(stored.owner))
+}
+
+// The menu of an order that's taking answers.
+pub spec fn State.open_menu(self, order_id: Str) -> Menu? {
+  if @closings.row(order_id) is none { @orders.row(order_id)?.details.menu } else { none }
+}
 
 pub const database = saved_state.Database<State>.new()
 
