@@ -35,6 +35,38 @@ pub spec fn can_be_served(menu: [Text], wants: [Want]) -> Bool {
   }
 }
 
+pub spec fn has_each_once(wants: [Want]) -> Bool { wants.all_distinct(want => want.eater_id) }
+
+spec fn Want.left_after(self, served: [Half]) -> Int {
+  Int(@slices) - served.sum(half => half.slices_for(@eater_id))
+}
+
+// How many of the slices that are still wanted after `served` could have this topping.
+spec fn still_covered_by(topping: Str, wants: [Want], served: [Half]) -> Int {
+  wants.sum(want => if want.toppings.has(topping) { want.left_after(served) } else { 0 })
+}
+
+// Its topping covers the most slices that are still wanted. Someone eats from it, and it has no
+// spare slice while anyone who'd eat that is waiting.
+spec fn Half.is_best_after(
+  self,
+  served: [Half],
+  menu: [Text],
+  half_size: Int,
+  wants: [Want],
+) -> Bool {
+  covered = still_covered_by(@topping, wants, served)
+  menu.has(@topping)
+    and every other in menu { still_covered_by(other, wants, served) <= covered }
+    and @eater_ids.size > 0
+    and @eater_ids.size == min(covered, half_size)
+}
+
+// The brief's rule, for halves that are in the order that they were chosen.
+pub spec fn are_each_best(halves: [Half], menu: [Text], half_size: Int, wants: [Want]) -> Bool {
+  every i, half in halves { half.is_best_after(halves[..i], menu, half_size, wants) }
+}
+
 // Somebody has ticked nothing that's on the menu.
 pub data NothingToEat {}
 
@@ -49,8 +81,13 @@ pub fn build(menu: [Text], half_size: u8, wants: [Want]) -> List<Half> {
   }
 
   claim if succeeds {
-    every half in result { half.suits(wants, half_size) }
+    every half in result {
+      half.suits(wants, half_size) and menu.has(half.topping) and not half.eater_ids.is_empty()
+    }
   }
+
+  claim if succeeds and has_each_once(wants) { are_each_best(result, menu, half_size, wants) }
+  claim terminates
 
   var waiting = wants.list(), halves = List<Half>()
   while waiting.any(want => want.slices > 0) {
@@ -60,6 +97,18 @@ pub fn build(menu: [Text], half_size: u8, wants: [Want]) -> List<Half> {
     }
 
     invariant are_same_people(waiting, wants)
+    invariant if has_each_once(wants) {
+      every i in 0..wants.size { waiting[i].slices == wants[i].left_after(halves) }
+    }
+
+    invariant if has_each_once(wants) { are_each_best(halves, menu, half_size, wants) }
+    decreases waiting.sum(want => Int(want.slices))
+
+    prove if has_each_once(wants) {
+      every other in menu {
+        still_covered_by(other, wants, halves) == covered_by(other, waiting)
+      }
+    }
 
     topping = most_wanted(menu, waiting) else fail NothingToEat {}
     halves.push(serve(edit waiting, topping, half_size))
@@ -72,6 +121,7 @@ pub fn build(menu: [Text], half_size: u8, wants: [Want]) -> List<Half> {
 fn most_wanted(menu: [Text], waiting: [Want]) -> Text? {
   claim if result is some(chosen) {
     menu.has(chosen)
+      and covered_by(chosen, waiting) > 0
       and every other in menu { covered_by(other, waiting) <= covered_by(chosen, waiting) }
   } else {
     every other in menu { covered_by(other, waiting) <= 0 }
@@ -100,8 +150,21 @@ fn serve(edit waiting: List<Want>, topping: Str, half_size: u8) -> Half {
     result.slices_for(id) + slices_wanted(waiting, id) == slices_wanted(old waiting, id)
   }
 
+  claim result.topping == topping
+  claim result.eater_ids.size == min(covered_by(topping, old waiting), half_size)
+  claim if has_each_once(old waiting) {
+    every i, want in old waiting {
+      waiting[i].slices == want.slices - result.slices_for(want.eater_id)
+    }
+  }
+
+  claim waiting.sum(want => Int(want.slices)) + result.eater_ids.size
+    == (old waiting).sum(want => Int(want.slices))
+
   var half = Half { topping }
   while half.eater_ids.size < half_size {
+    invariant half.eater_ids.size + covered_by(topping, waiting) == covered_by(topping, old waiting)
+
     next = waiting.find_where(want => want.would_take(topping)) else break
     waiting[next].slices -= 1
     half.eater_ids.push(waiting[next].eater_id)
