@@ -67,7 +67,40 @@ fn usual_choice(db: State, viewer: Viewer, menu: Menu) -> Choice? {
   none
 }
 
+// The side has the half's topping and its eaters, and shows every other slice as spare.
+spec fn shows_half(side: Side, half: Half, menu: Menu) -> Bool {
+  side.topping == half.topping
+    and side.taken.map(slice => slice.eater_id) == half.eater_ids
+    and side.taken.size + side.spare == menu.slices_per_pizza / 2
+}
+
+// There's a box for each pizza, numbered from 1.
+spec fn show_pizzas(packed: [PizzaBox], planned: [Pizza], menu: Menu) -> Bool {
+  packed.size == planned.size and every i, box in packed {
+    box.number == i + 1
+      and shows_half(box.left, planned[i].left, menu)
+      and shows_half(box.right, planned[i].right, menu)
+  }
+}
+
+spec fn names_its_eaters(side: Side, eaters: [Eater]) -> Bool {
+  every slice in side.taken {
+    any eater in eaters {
+      eater.id == slice.eater_id and eater.name == slice.name and eater.is_mine == slice.is_mine
+    }
+  }
+}
+
 pub fn boxed(planned: [Pizza], menu: Menu, eaters: [Eater]) -> List<PizzaBox> {
+  claim show_pizzas(result, planned, menu)
+  claim every id: Text {
+    result.sum(box => box.slices_for(id)) == planned.sum(pizza => pizza.slices_for(id))
+  }
+
+  claim every box in result {
+    names_its_eaters(box.left, eaters) and names_its_eaters(box.right, eaters)
+  }
+
   labels =
     Map.of(eaters, it => (it.id, Slice { eater_id: it.id, name: it.name, is_mine: it.is_mine }))
   List.filled_by(planned.size, i => PizzaBox {
@@ -78,6 +111,11 @@ pub fn boxed(planned: [Pizza], menu: Menu, eaters: [Eater]) -> List<PizzaBox> {
 }
 
 fn labeled(half: Half, menu: Menu, labels: Map<Text, Slice>) -> Side {
+  proved require every id, label in labels { label.eater_id == id }
+  claim shows_half(result, half, menu)
+  claim every id: Text { result.slices_for(id) == half.slices_for(id) }
+  claim every slice in result.taken { labels.get(slice.eater_id) == slice }
+
   taken = half.eater_ids.map(id => labels.get(id) else panic("every eater has an answer"))
   Side { topping: half.topping, spare: menu.slices_per_pizza / 2 - taken.size, taken }
 }
