@@ -7,7 +7,7 @@ import server/private_rows { Private }
 import server/store
 import ../share/menu { Choice }
 import ./account
-import ./halves { Want }
+import ./halves { Want, has_each_once, slices_wanted }
 import ./pizzas { Pizza }
 import ./records { Answer, Closing, Order }
 import ./roles { Role }
@@ -124,20 +124,52 @@ pub fn eater_to(action: AnswerAction, db: State, viewer: Viewer, order_id: Str, 
 }
 
 // ## Pizzas
-// Every member may see them. They're planned from everyone's ticks, which don't leave this
-// function.
+// Every member may see them. They're planned from everyone's ticks, which don't leave `pizzas_of`.
+
+// There's one want for each of the order's saved answers, with its slices and its ticks.
+pub spec fn are_its_answers(wants: [Want], db: State, order_id: Str) -> Bool {
+  has_each_once(wants)
+    and every want in wants {
+      db.answer(order_id, want.eater_id) is some(answer)
+        and want.slices == answer.choice.slices
+        and want.toppings == answer.choice.toppings
+    }
+    and every id: Text {
+      if db.answer(order_id, id) is not none {
+        any want in wants { want.eater_id == id }
+      }
+    }
+}
+
+// The pizzas are what the brief's rule makes of the order's saved answers.
+pub spec fn are_planned_for(planned: [Pizza], db: State, order_id: Str) -> Bool {
+  db.orders.row(order_id) is some(saved) and any wants: List<Want> {
+    are_its_answers(wants, db, order_id)
+      and pizzas.follow_the_rule(planned, saved.details.menu, wants)
+  }
+}
 
 pub fn pizzas_of(db: State, viewer: Viewer, order_id: Str) -> List<Pizza> {
+  claim succeeds == db.orders.has(order_id)
   claim if succeeds and db.closings.row(order_id) is some(saved) { result == saved.pizzas }
+  claim if succeeds and not db.closings.has(order_id) { db.is_served_by(order_id, result) }
+  claim if succeeds and not db.closings.has(order_id) { are_planned_for(result, db, order_id) }
 
   menu = order(db, viewer, order_id).details.menu
   if db.closings.get(order_id) is some(closing) { return closing.pizzas }
 
-  wants = db.answers.all().under(order_id).to_list().map(((key, stored)) => {
+  pizzas.plan(menu, wants_in(db, order_id)) catch _ {
+    panic("the rules leave everyone a topping on the menu")
+  }
+}
+
+fn wants_in(db: State, order_id: Str) -> List<Want> {
+  claim are_its_answers(result, db, order_id)
+  claim every id: Text { slices_wanted(result, id) == db.slices_asked(order_id, id) }
+
+  db.answers.all().under(order_id).to_list().map(((key, stored)) => {
     answer = stored.read(private_rows.read_as(stored.owner)) else panic("its owner can read it")
     Choice { slices, toppings } = answer.choice
     Want { eater_id: key.1, slices: u8(slices), toppings: toppings.map(name => Text(name)) }
   })
-
-  pizzas.plan(menu, wants) catch _ { panic("the rules leave everyone a topping on the menu") }
 }

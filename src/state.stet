@@ -6,6 +6,8 @@ import server/saved_state { Tx }
 import server/store
 import ../share/menu { Choice, Menu }
 import ./audit
+import ./halves { Half }
+import ./pizzas { Pizza }
 import ./records { Answer, Closing, Name, Order }
 import ./roles { Role }
 
@@ -28,6 +30,31 @@ pub State is store.Tables
 pub spec fn State.answer(self, order_id: Str, eater_id: Str) -> Answer? {
   stored = try @answers.row((order_id, eater_id))
   stored.read(private_rows.read_as(stored.owner))
+}
+
+pub spec fn State.slices_asked(self, order_id: Str, eater_id: Str) -> Int {
+  @answer(order_id, eater_id)?.choice.slices else 0
+}
+
+pub spec fn State.has_ticked(self, order_id: Str, eater_id: Str, topping: Str) -> Bool {
+  @answer(order_id, eater_id) is some(answer)
+    and any tick in answer.choice.toppings { tick == topping }
+}
+
+// The pizzas give everyone just the slices in their saved answer, with toppings that they ticked.
+pub spec fn State.is_served_by(self, order_id: Str, pizzas: [Pizza]) -> Bool {
+  every id: Text {
+    pizzas.sum(pizza => pizza.slices_for(id)) == @slices_asked(order_id, id)
+  }
+    and every pizza in pizzas {
+      @allows(order_id, pizza.left) and @allows(order_id, pizza.right)
+    }
+}
+
+spec fn State.allows(self, order_id: Str, half: Half) -> Bool {
+  @orders.row(order_id) is some(order)
+    and half.eater_ids.size <= order.details.menu.slices_per_pizza / 2
+    and every id in half.eater_ids { @has_ticked(order_id, id, half.topping) }
 }
 
 // The menu of an order that's taking answers.
