@@ -89,6 +89,15 @@ pub data Eater {
 
 pub Eater is fields.Fields
 
+// The eater has what's in their saved answer, but its ticks only if the viewer may read them.
+pub spec fn Eater.is_as_saved(self, db: State, viewer: Viewer, order_id: Str) -> Bool {
+  answer = db.answer(order_id, @id) else return false
+  is_theirs = db.answers.row((order_id, @id))?.owner == viewer.id
+  @slices == answer.choice.slices
+    and @is_mine == is_theirs
+    and if is_theirs or viewer.is_organizer { @choice == answer.choice } else { @choice is none }
+}
+
 pub fn show_answer(db: State, viewer: Viewer, id: Str, stored: Private<Answer>) -> Eater {
   claim (result.choice is not none) == (stored.owner == viewer.id or viewer.is_organizer)
 
@@ -106,7 +115,18 @@ pub fn show_answer(db: State, viewer: Viewer, id: Str, stored: Private<Answer>) 
 }
 
 pub fn eaters(db: State, viewer: Viewer, order_id: Str) -> List<Eater> {
-  db.answers.all().under(order_id).map(row => show_answer(db, viewer, row.key().1, row.value()))
+  claim every eater in result { eater.is_as_saved(db, viewer, order_id) }
+  claim result.all_distinct(eater => eater.id)
+  claim every id: Text {
+    if db.answer(order_id, id) is not none {
+      any eater in result { eater.id == id }
+    }
+  }
+
+  db.answers.all()
+    .under(order_id)
+    .to_list()
+    .map(((key, stored)) => show_answer(db, viewer, key.1, stored))
 }
 
 pub fn eater(db: State, viewer: Viewer, order_id: Str, id: Str) -> Eater? {
@@ -159,6 +179,7 @@ pub fn pizzas_of(db: State, viewer: Viewer, order_id: Str) -> List<Pizza> {
   if db.closings.get(order_id) is some(closing) { return closing.pizzas }
 
   pizzas.plan(menu, wants_in(db, order_id)) catch _ {
+    prove not db.is_valid()  // So saved rows never lead here.
     panic("the rules leave everyone a topping on the menu")
   }
 }

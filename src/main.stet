@@ -21,6 +21,7 @@ import ./state { database }
 claim never uses private_rows.read_as except [
   access.pizzas_of,
   access.show_answer,
+  state.State.invariants,
   state.State.rules,
 ]
 

@@ -46,6 +46,8 @@ export mutation update(
 }
 
 fn check_everyone_can_eat(menu: Menu, eaters: [Eater]) {
+  claim succeeds == every eater in eaters { eater.choice is some(choice) and choice.fits(menu) }
+
   left_out = eaters.filter(eater => eater.choice?.fits(menu) != true).map(eater => eater.name)
   if left_out.is_empty() { return }
   fail calls.invalid(

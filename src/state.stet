@@ -57,6 +57,17 @@ spec fn State.allows(self, order_id: Str, half: Half) -> Bool {
     and every id in half.eater_ids { @has_ticked(order_id, id, half.topping) }
 }
 
+// What's true of the saved rows at all times, which other proofs rest on.
+pub spec fn State.is_valid(self) -> Bool {
+  every key: (Text, Text) {
+    if @answer(key.0, key.1) is some(answer) {
+      @orders.row(key.0) is some(order) and answer.choice.fits(order.details.menu)
+    }
+  }
+}
+
+pub proof fn new_state_is_valid() { claim State {}.is_valid() }
+
 // The menu of an order that's taking answers.
 pub spec fn State.open_menu(self, order_id: Str) -> Menu? {
   if @closings.row(order_id) is none { @orders.row(order_id)?.details.menu } else { none }
@@ -111,6 +122,11 @@ pub State is saved_state.Stored {
       "an order closes with exactly the slices that were asked for",
       closes_in_full(before, after),
     )
+
+    // Each change keeps the rows valid by itself, without the help of the guards above.
+    if not tx.skips_proof {
+      proved require if before.is_valid() { after.is_valid() }
+    }
   }
 
   fn invariants(before: State, after: State, edit checks: saved_state.Checks) {
@@ -124,6 +140,13 @@ pub State is saved_state.Stored {
         (id, _, order) => order is not none or answers.count_under(id) == 0,
       )
     checks.guard_rule("every answer belongs to an order", has_order)
+
+    // `rules` covers this release's changes. A start, where `before` is empty, may find any rows.
+    starts_valid = before.orders.size() > 0 or after.has_valid_rows()
+    checks.guard_rule("the server starts on valid rows", starts_valid)
+    proved require if before.is_valid() and checks.have_passed() and starts_valid {
+      after.is_valid()
+    }
   }
 }
 
@@ -168,18 +191,24 @@ fn closes_in_full(before: State, after: State) -> Bool {
   })
 }
 
+fn State.has_valid_rows(self) -> Bool {
+  claim result == @is_valid()
+
+  @answers.all().keys().all(key => @orders.has(key.0))
+    and @orders.all().keys().all(id => @can_all_eat(id))
+}
+
 fn State.can_all_eat(self, order_id: Str) -> Bool {
   order = @orders.get(order_id) else return true
   @choices(order_id).all((_, choice) => choice.fits(order.details.menu))
 }
 
-// Everyone's choices, by eater id. The claim in main.stet keeps this for the rules alone.
+// Everyone's choices, by eater id. The claim in main.stet keeps this for the rules and invariants.
 fn State.choices(self, order_id: Str) -> Map<Text, Choice> {
-  var choices = Map<Text, Choice>()
-  for (key, stored) in @answers.all().under(order_id).to_list() {
-    answer = stored.read(private_rows.read_as(stored.owner)) else panic("its owner can read it")
-    choices[key.1] = answer.choice
-  }
+  claim every id: Text { result.get(id) == @answer(order_id, id)?.choice }
 
-  choices
+  Map.of(@answers.all().under(order_id).to_list(), ((key, stored)) => {
+    answer = stored.read(private_rows.read_as(stored.owner)) else panic("its owner can read it")
+    (key.1, answer.choice)
+  })
 }

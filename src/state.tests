@@ -124,3 +124,11 @@ test "every answer belongs to an order" {
   expect not is_allowed("ann", db => db.answers.put(("missing", "ann"), answer_by("ann")))
   expect not is_allowed("olga", db => db.orders.remove("open"))
 }
+
+test "the server only starts on valid rows" {
+  var db = sample_state()
+  expect db.has_valid_rows()
+  (order_id, topping) = each(("open", "Tuna"), ("missing", "Ham"))
+  db.answers.put((order_id, "bo"), answer_by("bo", 1, topping))
+  expect not db.has_valid_rows()
+}
