@@ -53,15 +53,26 @@ pub spec fn State.is_served_by(self, order_id: Str, pizzas: [Pizza]) -> Bool {
 
 spec fn State.allows(self, order_id: Str, half: Half) -> Bool {
   @orders.row(order_id) is some(order)
+    and any topping in order.details.menu.toppings { topping == half.topping }
     and half.eater_ids.size <= order.details.menu.slices_per_pizza / 2
     and every id in half.eater_ids { @has_ticked(order_id, id, half.topping) }
 }
 
 // What's true of the saved rows at all times, which other proofs rest on.
-pub spec fn State.is_valid(self) -> Bool {
+pub spec fn State.is_valid(self) -> Bool { @answers_fit_menus() and @closings_serve_answers() }
+
+spec fn State.answers_fit_menus(self) -> Bool {
   every key: (Text, Text) {
     if @answer(key.0, key.1) is some(answer) {
       @orders.row(key.0) is some(order) and answer.choice.fits(order.details.menu)
+    }
+  }
+}
+
+spec fn State.closings_serve_answers(self) -> Bool {
+  every id: Text {
+    if @closings.row(id) is some(closing) {
+      @orders.row(id) is not none and @is_served_by(id, closing.pizzas)
     }
   }
 }
@@ -184,11 +195,18 @@ fn leaves_nobody_out(before: State, after: State) -> Bool {
 }
 
 fn closes_in_full(before: State, after: State) -> Bool {
-  after.closings.all_changes(before.closings, (id, _, new_closing) => {
-    closing = new_closing else return true
-    order = after.orders.get(id) else return false
-    audit.serves_everyone(closing.pizzas, order.details.menu, after.choices(id))
-  })
+  after.closings.all_changes(before.closings, (id, _, _) => after.passes_audit(id))
+}
+
+fn State.passes_audit(self, order_id: Str) -> Bool {
+  claim result
+    == if @closings.row(order_id) is some(saved) {
+      @orders.row(order_id) is not none and @is_served_by(order_id, saved.pizzas)
+    }
+
+  closing = @closings.get(order_id) else return true
+  order = @orders.get(order_id) else return false
+  audit.serves_everyone(closing.pizzas, order.details.menu, @choices(order_id))
 }
 
 fn State.has_valid_rows(self) -> Bool {
@@ -196,6 +214,7 @@ fn State.has_valid_rows(self) -> Bool {
 
   @answers.all().keys().all(key => @orders.has(key.0))
     and @orders.all().keys().all(id => @can_all_eat(id))
+    and @closings.all().keys().all(id => @passes_audit(id))
 }
 
 fn State.can_all_eat(self, order_id: Str) -> Bool {

@@ -125,10 +125,17 @@ test "every answer belongs to an order" {
   expect not is_allowed("olga", db => db.orders.remove("open"))
 }
 
+fn can_start_after(make_edit: fn(edit State)) -> Bool {
+  var saved = sample_state()
+  make_edit(edit saved)
+  saved.has_valid_rows()
+}
+
 test "the server only starts on valid rows" {
-  var db = sample_state()
-  expect db.has_valid_rows()
-  (order_id, topping) = each(("open", "Tuna"), ("missing", "Ham"))
-  db.answers.put((order_id, "bo"), answer_by("bo", 1, topping))
-  expect not db.has_valid_rows()
+  expect can_start_after(db => db.answers.put(("open", "bo"), answer_by("bo")))
+  expect not can_start_after(db => db.answers.put(("open", "bo"), answer_by("bo", 1, "Tuna")))
+  expect not can_start_after(
+    db => db.answers.put((each("missing", "closed"), "bo"), answer_by("bo"))
+  )
+  expect not can_start_after(db => db.closings.put("closed", closing_with("Olive", ["ann", "ann"])))
 }
