@@ -7,7 +7,7 @@ import server/private_rows { Private }
 import server/store
 import ../share/menu { Choice }
 import ./account
-import ./halves { Want, has_each_once, slices_wanted }
+import ./halves { Want, can_be_served, has_each_once, slices_wanted }
 import ./pizzas { Pizza }
 import ./records { Answer, Closing, Order }
 import ./roles { Role }
@@ -169,7 +169,7 @@ pub spec fn are_planned_for(planned: [Pizza], db: State, order_id: Str) -> Bool 
   }
 }
 
-pub fn pizzas_of(db: State, viewer: Viewer, order_id: Str) -> List<Pizza> {
+pub inline fn pizzas_of(db: State, viewer: Viewer, order_id: Str) -> List<Pizza> {
   claim succeeds == db.orders.has(order_id)
   claim if succeeds and db.closings.row(order_id) is some(saved) { result == saved.pizzas }
   claim if succeeds and not db.closings.has(order_id) { db.is_served_by(order_id, result) }
@@ -179,7 +179,6 @@ pub fn pizzas_of(db: State, viewer: Viewer, order_id: Str) -> List<Pizza> {
   if db.closings.get(order_id) is some(closing) { return closing.pizzas }
 
   pizzas.plan(menu, wants_in(db, order_id)) catch _ {
-    prove not db.is_valid()  // So saved rows never lead here.
     panic("the rules leave everyone a topping on the menu")
   }
 }
@@ -187,6 +186,9 @@ pub fn pizzas_of(db: State, viewer: Viewer, order_id: Str) -> List<Pizza> {
 fn wants_in(db: State, order_id: Str) -> List<Want> {
   claim are_its_answers(result, db, order_id)
   claim every id: Text { slices_wanted(result, id) == db.slices_asked(order_id, id) }
+  claim if db.is_valid() and db.open_menu(order_id) is some(menu) {
+    can_be_served(menu.toppings, result)
+  }
 
   db.answers.all().under(order_id).to_list().map(((key, stored)) => {
     answer = stored.read(private_rows.read_as(stored.owner)) else panic("its owner can read it")

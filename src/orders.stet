@@ -1,4 +1,6 @@
 // What members read about one order.
+part proofs/orders
+
 import server/backend { User }
 import ../share/boxes { PizzaBox, Side, Slice }
 import ../share/menu { Choice, Menu }
@@ -26,13 +28,74 @@ pub data OrderPage {
   may_organize: Bool,
 }
 
-export query one(user: User, db: State, id: Text) -> OrderPage { page(db, access.viewer(user), id) }
+export query one(user: User, db: State, id: Text) -> OrderPage {
+  claim if succeeds and db.is_valid() { result.is_true_to(db, id) }
 
-pub fn page(db: State, viewer: Viewer, id: Str) -> OrderPage {
+  page(db, access.viewer(user), id)
+}
+
+// Everyone has exactly the slices in their saved answer, all with toppings that they ticked.
+spec fn OrderPage.serves_everyone(self, db: State) -> Bool {
+  every eater_id: Text {
+    @boxes.sum(box => box.slices_for(eater_id)) == db.slices_asked(@id, eater_id)
+  }
+    and every box in @boxes {
+      every side in [box.left, box.right] {
+        every slice in side.taken { db.has_ticked(@id, slice.eater_id, side.topping) }
+      }
+    }
+}
+
+// Each slice is someone's or spare, and the totals count it once.
+spec fn OrderPage.counts_every_slice(self) -> Bool {
+  size = @details.menu.slices_per_pizza
+  every box in @boxes {
+    every side in [box.left, box.right] {
+      side.spare >= 0 and side.taken.size + side.spare == size / 2
+    }
+  }
+    and @summary.pizzas.size == @boxes.size
+    and @summary.spare == @boxes.sum(box => box.left.spare + box.right.spare)
+    and @summary.slices == @boxes.sum(box => box.left.taken.size + box.right.taken.size)
+}
+
+// The boxes hold the pizzas that were fixed at closing, or until then, what the brief's rule gives.
+spec fn OrderPage.has_its_pizzas(self, db: State) -> Bool {
+  if db.closings.row(@id) is some(saved) {
+    show_pizzas(@boxes, saved.pizzas, @details.menu)
+  } else {
+    any planned: List<Pizza> {
+      access.are_planned_for(planned, db, @id) and show_pizzas(@boxes, planned, @details.menu)
+    }
+  }
+}
+
+spec fn OrderPage.is_true_to(self, db: State, id: Str) -> Bool {
+  @id == id
+    and @details == db.orders.row(id)?.details
+    and (@closed is none) == (db.closings.row(id) is none)
+    and @serves_everyone(db)
+    and @counts_every_slice()
+    and @has_its_pizzas(db)
+    and every eater in @eaters { eater.slices == db.slices_asked(id, eater.id) }
+    and have_names_from(@boxes, @eaters)
+}
+
+pub inline fn page(db: State, viewer: Viewer, id: Str) -> OrderPage {
+  claim succeeds == db.orders.has(id)
+  claim if succeeds and db.is_valid() { result.is_true_to(db, id) }
+
   Order { organizer_id, details } = access.order(db, viewer, id)
   closing = access.closing(db, viewer, id)
   eaters = access.eaters(db, viewer, id)
   packed = boxed(access.pizzas_of(db, viewer, id), details.menu, eaters)
+  prove if db.is_valid() {
+    eaters.sum(eater => eater.slices)
+      == packed.sum(box => box.left.taken.size + box.right.taken.size)
+  } by {
+    shares_add_up(packed, eaters)
+  }
+
   OrderPage {
     id,
     details,
@@ -44,6 +107,22 @@ pub fn page(db: State, viewer: Viewer, id: Str) -> OrderPage {
     usual: usual_choice(db, viewer, details.menu),
     may_organize: viewer.is_organizer and closing is none,
   }
+}
+
+// The first screen shows every open order, so one that panicked would lock the whole club out. This
+// proves that no `panic` of ours is reached, which is why the functions that lead to one are
+// `inline`. It leaves out a total's overflow, and the store's own checks. Nothing calls it.
+pub fn can_always_be_shown(db: State, viewer: Viewer, id: Str) {
+  proved require db.is_valid()
+  claim never panics except [
+    prelude.Slice.sum,
+    boxes.PizzaBox.spare,
+    store.panic_too_many_rows,
+    store.panic_key_has_wrong_type,
+    store.panic_missing_row,
+  ]
+
+  _ = page(db, viewer, id)
 }
 
 pub fn summarize(order_id: Str, packed: [PizzaBox], eaters: [Eater]) -> Summary {
@@ -83,6 +162,12 @@ spec fn show_pizzas(packed: [PizzaBox], planned: [Pizza], menu: Menu) -> Bool {
   }
 }
 
+spec fn have_names_from(packed: [PizzaBox], eaters: [Eater]) -> Bool {
+  every box in packed {
+    names_its_eaters(box.left, eaters) and names_its_eaters(box.right, eaters)
+  }
+}
+
 spec fn names_its_eaters(side: Side, eaters: [Eater]) -> Bool {
   every slice in side.taken {
     any eater in eaters {
@@ -91,15 +176,13 @@ spec fn names_its_eaters(side: Side, eaters: [Eater]) -> Bool {
   }
 }
 
-pub fn boxed(planned: [Pizza], menu: Menu, eaters: [Eater]) -> List<PizzaBox> {
+pub inline fn boxed(planned: [Pizza], menu: Menu, eaters: [Eater]) -> List<PizzaBox> {
   claim show_pizzas(result, planned, menu)
   claim every id: Text {
     result.sum(box => box.slices_for(id)) == planned.sum(pizza => pizza.slices_for(id))
   }
 
-  claim every box in result {
-    names_its_eaters(box.left, eaters) and names_its_eaters(box.right, eaters)
-  }
+  claim have_names_from(result, eaters)
 
   labels =
     Map.of(eaters, it => (it.id, Slice { eater_id: it.id, name: it.name, is_mine: it.is_mine }))
@@ -110,7 +193,7 @@ pub fn boxed(planned: [Pizza], menu: Menu, eaters: [Eater]) -> List<PizzaBox> {
   })
 }
 
-fn labeled(half: Half, menu: Menu, labels: Map<Text, Slice>) -> Side {
+inline fn labeled(half: Half, menu: Menu, labels: Map<Text, Slice>) -> Side {
   proved require every id, label in labels { label.eater_id == id }
   claim shows_half(result, half, menu)
   claim every id: Text { result.slices_for(id) == half.slices_for(id) }
