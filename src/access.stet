@@ -18,6 +18,9 @@ pub check Viewer { pub readonly id: Text, pub readonly is_organizer: Bool }
 
 pub fn viewer(user: User) -> Viewer {
   claim succeeds == (user.role > Role.waiting.rank())
+  claim if succeeds {
+    result.id == user.id and result.is_organizer == (user.role >= Role.organizer.rank())
+  }
 
   if user.role < Role.member.rank() {
     fail calls.forbidden("You've joined. Now ask an organizer to let you in.")

@@ -13,6 +13,10 @@ pub table Role.rank(self) -> Int {
   :admin     => 5
 }
 
+// The claims about who may do what rest on this. A new account's rank is 0.
+claim Role.waiting.rank() == 0
+claim Role.waiting.rank() < Role.member.rank() < Role.organizer.rank() < Role.admin.rank()
+
 pub fn with_rank(rank: Int) -> Role {
   Role.all.filter(role => role.rank() <= rank).max_by(role => role.rank()) else :waiting
 }

@@ -1,0 +1,61 @@
+// Proves that someone who hasn't been let in can't see or touch an order. Nothing calls this code.
+import calls { Edit, Seen }
+import server/backend { Tx, User }
+import ../share/menu { Choice }
+import ./access { Eater }
+import ./answers { Guest }
+import ./closing
+import ./orders { Summary }
+import ./organizing
+import ./overview
+import ./setup { Setup }
+import ./state { State }
+
+// Every query and mutation about orders, with its arguments. Add a case for each new one.
+pub type Call =
+  | list(before: Text?)
+  | one(id: Text)
+  | choose(order_id: Text, change: Edit<Choice?>)
+  | add_guest(order_id: Text, guest: Guest)
+  | change_guest(order_id: Text, id: Text, change: Edit<Guest>)
+  | remove(order_id: Text, seen: Seen<Eater>)
+  | last_setup
+  | setup_of(id: Text)
+  | start(typed: Setup)
+  | update(id: Text, change: Edit<Setup>)
+  | cancel(seen: Seen<Summary>)
+  | close(seen: Seen<Summary>)
+
+fn make(call: Call, user: User, edit db: State, edit tx: Tx) {
+  match call {
+    :list(before) => _ = overview.list(user, db, before)
+    :one(id) => _ = orders.one(user, db, id)
+    :choose(order_id, change) => _ = answers.choose(user, edit db, order_id, change)
+    :add_guest(order_id, guest) => answers.add_guest(user, edit db, edit tx, order_id, guest)
+    :change_guest(order_id, id, change) =>
+      _ = answers.change_guest(user, edit db, order_id, id, change)
+    :remove(order_id, seen) => answers.remove(user, edit db, order_id, seen)
+    :last_setup => _ = organizing.last_setup(user, db)
+    :setup_of(id) => _ = organizing.setup_of(user, db, id)
+    :start(typed) => _ = organizing.start(user, edit db, edit tx, typed)
+    :update(id, change) => _ = organizing.update(user, edit db, edit tx, id, change)
+    :cancel(seen) => organizing.cancel(user, edit db, seen)
+    :close(seen) => closing.close(user, edit db, edit tx, seen)
+  }
+}
+
+// The refusal is the same whatever is saved, so it doesn't even tell them that an order exists.
+pub fn newcomer_is_refused(call: Call, user: User, edit db: State, edit tx: Tx) -> ProofOnly<Bool>
+    fails nothing {
+  claim result
+
+  // A new account's rank is 0. This doesn't ask Role, so a mistake there can't change the rule too.
+  if user.role > 0 { return proof_only(true) }
+
+  make(call, user, edit db, edit tx) catch refusal {
+    expected = calls.forbidden("You've joined. Now ask an organizer to let you in.")
+    return proof_only(refusal is calls.CallError(sent) and identical(sent, expected))
+  }
+
+  proof_only(false)
+}
