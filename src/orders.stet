@@ -9,6 +9,7 @@ import ./account
 import ./halves { Half }
 import ./pizzas { Pizza }
 import ./records { Details, Order }
+import ./roles { Role }
 import ./state { State }
 
 // What an organizer agrees to by closing an order.
@@ -30,6 +31,7 @@ pub data OrderPage {
 
 export query one(user: User, db: State, id: Text) -> OrderPage {
   claim if succeeds and db.is_valid() { result.is_true_to(db, id) }
+  claim if succeeds and user.role < Role.organizer.rank() { result.has_only_ticks_of(user.id, db) }
 
   page(db, access.viewer(user), id)
 }
@@ -81,9 +83,28 @@ spec fn OrderPage.is_true_to(self, db: State, id: Str) -> Bool {
     and have_names_from(@boxes, @eaters)
 }
 
+// Each list of ticks on the page is from an answer that this member gave.
+spec fn OrderPage.has_only_ticks_of(self, user_id: Str, db: State) -> Bool {
+  every eater in @eaters {
+    if eater.choice is some(choice) {
+      db.answers.row((@id, eater.id))?.owner == user_id
+        and db.answer(@id, eater.id)?.choice == choice
+    }
+  } and if @usual is some(usual) { is_from_own_answer(usual, user_id, db, @details.menu) }
+}
+
+spec fn is_from_own_answer(usual: Choice, user_id: Str, db: State, menu: Menu) -> Bool {
+  any order_id: Text {
+    db.answers.row((order_id, user_id))?.owner == user_id
+      and db.answer(order_id, user_id) is some(answer)
+      and usual.is_as_given(answer.choice, menu)
+  }
+}
+
 pub inline fn page(db: State, viewer: Viewer, id: Str) -> OrderPage {
   claim succeeds == db.orders.has(id)
   claim if succeeds and db.is_valid() { result.is_true_to(db, id) }
+  claim if succeeds and not viewer.is_organizer { result.has_only_ticks_of(viewer.id, db) }
 
   Order { organizer_id, details } = access.order(db, viewer, id)
   closing = access.closing(db, viewer, id)
@@ -137,6 +158,10 @@ pub fn summarize(order_id: Str, packed: [PizzaBox], eaters: [Eater]) -> Summary 
 
 // The viewer's answer to the newest order that they've answered, as far as this menu has it.
 fn usual_choice(db: State, viewer: Viewer, menu: Menu) -> Choice? {
+  claim if result is some(usual) and not viewer.is_organizer {
+    is_from_own_answer(usual, viewer.id, db, menu)
+  }
+
   for (id, _) in access.orders(db, viewer, limit: 20) {
     if access.eater(db, viewer, id, viewer.id)?.choice is some(last) {
       return last.limited_to(menu)

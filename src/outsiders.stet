@@ -1,13 +1,18 @@
-// Proves that someone who hasn't been let in can't see or touch an order. Nothing calls this code.
+// Proves that someone who hasn't been let in can't see or touch an order, and that a refusal tells
+// a member nothing of another's ticks. Nothing calls this code.
 import calls { Edit, Seen }
+import error
 import server/backend { Tx, User }
-import ../share/menu { Choice }
+import server/private_rows { Private }
+import ../share/menu { Choice, Ticks }
 import ./access { Eater }
 import ./answers { Guest }
 import ./closing
 import ./orders { Summary }
 import ./organizing
 import ./overview
+import ./records { Answer }
+import ./roles { Role }
 import ./setup { Setup }
 import ./state { State }
 
@@ -58,4 +63,54 @@ pub fn newcomer_is_refused(call: Call, user: User, edit db: State, edit tx: Tx) 
   }
 
   proof_only(false)
+}
+
+type Outcome = accepted | refused(calls.CallError) | failed(error.Error)
+
+// How the call would end if that answer were saved.
+fn outcome_with(
+  key: (Text, Text),
+  stored: Private<Answer>,
+  call: Call,
+  user: User,
+  db: State,
+  edit tx: Tx,
+) -> Outcome {
+  var trial = copy db
+
+  // allow(lost-edit): this is a dry run.
+  trial.answers.put(key, stored)
+  make(call, user, edit trial, edit tx) catch failure {
+    return match failure {
+      calls.CallError(refusal) => :refused(refusal)
+      error.Error(cause) => :failed(cause)
+    }
+  }
+
+  :accepted
+}
+
+// Whatever someone else has ticked, a member's call is accepted or refused alike, in the same
+// words.
+pub fn ticks_change_no_refusal(
+  call: Call,
+  user: User,
+  db: State,
+  edit tx: Tx,
+  key: (Text, Text),
+  owner: Text,
+  answer: Answer,
+  other_ticks: Ticks,
+) -> ProofOnly<Bool> fails nothing {
+  claim result
+
+  if user.id == owner or user.role >= Role.organizer.rank() { return proof_only(true) }
+
+  // These two walk the order's answers, which a proof can't compare. access.tests covers them.
+  if call is :list(_) | :one(_) { return proof_only(true) }
+
+  other = Answer { ..answer, choice: Choice { ..answer.choice, toppings: other_ticks } }
+  first = outcome_with(key, Private(owner, answer), call, user, db, edit tx)
+  second = outcome_with(key, Private(owner, other), call, user, db, edit tx)
+  proof_only(identical(first, second))
 }
