@@ -1,13 +1,19 @@
+import calls { Edit, Seen }
 import server/access_test { Customer }
 import server/request_search
 import server/scenarios { TestClient, anonymous }
 import server/two_worlds
 import ./account { joined, signed_in }
 import ./club {
-  ask, bring, give_seconds, call_off, close_order, first_choice, member, set_toppings, start_order,
+  ask, bring, give_seconds, call_off, close_order, eater_named, first_choice, member, set_toppings,
+  start_order,
 }
 import ./main { play }
 import ./people { invited }
+import ./setup { Setup }
+import ./state { game_night }
+import ./answers
+import ./organizing
 
 // This fails if someone can use what their role doesn't allow. It finds each export by itself. The
 // club's orders are meant for all of its members, so those are listed as shared.
@@ -69,7 +75,18 @@ fn tick_secretly(edit worlds: two_worlds.Worlds) -> Text {
     () => ann.post_call(first_choice(id, 2, ["Cheese", "Olive"])),
   )
   answer_with_a_guest(bo, id)
+
+  // Bo's guess is right in one world, and wrong in the other.
+  guess = Eater { ..eater_named(bo, id, "Ann"), choice: Choice { toppings: ["Cheese", "Ham"] } }
+  expect bo.post_call(Server.answers.remove(id, Seen.of(guess))).status() == 403
+  try_to_offer_only(bo, id, "Ham")
   id
+}
+
+// An organizer would be told who hadn't ticked that topping.
+fn try_to_offer_only(outsider: TestClient, order_id: Str, topping: Text) {
+  change = Edit.of(Setup(game_night()), Setup(game_night([topping])))
+  expect outsider.send(Server.organizing.update(order_id, change)) fails _
 }
 
 // The tests here copy these calls, since they can't make up a topping that's on the menu.
@@ -85,9 +102,9 @@ test "someone who hasn't been let in can't tell that anyone has answered" with s
     (id, ann) = (start_order(signed_in("admin")), member("Ann"))
     answer_with_a_guest(member("Bo"), id)
     outsiders = [joined("Mal"), anonymous()]
-    _ = worlds.secretly(owner: ann, outsiders: outsiders, () => ann.post_call(first_choice(id, 2, [
-      "Ham",
-    ])))
+    answering = first_choice(id, 2, ["Ham"])
+    _ = worlds.secretly(owner: ann, outsiders: outsiders, () => ann.post_call(answering))
+    for outsider in outsiders { try_to_offer_only(outsider, id, "Cheese") }
   })
 }
 
