@@ -173,10 +173,11 @@ fn may_change_orders(before: State, after: State, tx: Tx) -> Bool {
 }
 
 fn may_change_answers(before: State, after: State, tx: Tx) -> Bool {
-  after.answers.all_changes(before.answers, (_, old_answer, new_answer) => {
+  after.answers.all_changes(before.answers, (key, old_answer, new_answer) => {
     was_theirs = old_answer is none or old_answer?.owner == tx.user_id
     saved = new_answer else return was_theirs or is_by(tx, :organizer)
-    was_theirs and saved.owner == tx.user_id and is_by(tx, :member)
+    is_in_its_place = key.1 == tx.user_id or opened(saved).guest_name is not none
+    was_theirs and saved.owner == tx.user_id and is_in_its_place and is_by(tx, :member)
   })
 }
 
@@ -222,12 +223,15 @@ fn State.can_all_eat(self, order_id: Str) -> Bool {
   @choices(order_id).all((_, choice) => choice.fits(order.details.menu))
 }
 
-// Everyone's choices, by eater id. The claim in main.stet keeps this for the rules and invariants.
+// Everyone's choices, by eater id.
 fn State.choices(self, order_id: Str) -> Map<Text, Choice> {
   claim every id: Text { result.get(id) == @answer(order_id, id)?.choice }
 
-  Map.of(@answers.all().under(order_id).to_list(), ((key, stored)) => {
-    answer = stored.read(private_rows.read_as(stored.owner)) else panic("its owner can read it")
-    (key.1, answer.choice)
-  })
+  rows = @answers.all().under(order_id).to_list()
+  Map.of(rows, ((key, stored)) => (key.1, opened(stored).choice))
+}
+
+// The claim in main.stet keeps this for the rules and invariants.
+fn opened(stored: Private<Answer>) -> Answer {
+  stored.read(private_rows.read_as(stored.owner)) else panic("its owner can read it")
 }

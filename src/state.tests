@@ -19,6 +19,10 @@ fn answer_by(owner: Str, slices: Int = 2, topping: Text = "Ham") -> Private<Answ
   Private(owner, Answer { choice: Choice { slices, toppings: [topping] } })
 }
 
+fn guest_of(owner: Str) -> Private<Answer> {
+  Private(owner, Answer { choice: Choice { toppings: ["Ham"] }, guest_name: "Gus" })
+}
+
 fn closing_with(topping: Str, eater_ids: List<Text>) -> Closing {
   pizza = Pizza { left: Half { topping, eater_ids }, right: Half { topping } }
   Closing { organizer_id: "olga", at: Moment.epoch(), pizzas: [pizza] }
@@ -76,15 +80,21 @@ test "only you choose your slices, though an organizer can remove them" {
     db => db.answers.put(("open", "ann"), answer_by(each("ann", other), 3)),
   )
   expect not is_allowed(other, db => db.answers.put(("open", "cy"), answer_by("cy")))
+  expect not is_allowed(other, db => db.answers.put(("open", "ann"), guest_of(other)))
+  expect not is_allowed(other, db => db.answers.put(("open", "guest"), guest_of("cy")))
   expect not is_allowed("bo", db => db.answers.remove(("open", "ann")))
   expect not is_allowed("mal", db => db.answers.put(("open", "mal"), answer_by("mal")))
 }
 
+// Cy's card would count those slices as hers, and she'd be refused when she came to answer.
+test "your own answer can't take someone else's place" {
+  expect not is_allowed("bo", db => db.answers.put(("open", "cy"), answer_by("bo")))
+  expect is_allowed("bo", db => db.answers.put(("open", "guest"), guest_of("bo")))
+}
+
 test "a closed order never changes" {
-  expect not is_allowed(
-    "ann",
-    db => db.answers.put(("closed", each("ann", "guest")), answer_by("ann", 3)),
-  )
+  expect not is_allowed("ann", db => db.answers.put(("closed", "ann"), answer_by("ann", 3)))
+  expect not is_allowed("ann", db => db.answers.put(("closed", "guest"), guest_of("ann")))
   expect not is_allowed(each("ann", "olga"), db => db.answers.remove(("closed", "ann")))
   expect not is_allowed("olga", db => db.orders.put("closed", order_of(["Ham"])))
   expect not is_allowed("olga", db => db.closings.remove("closed"))
