@@ -36,3 +36,62 @@ test "no topping is on two half-and-half pizzas" (choices: List<u8>) {
   toppings = mixed.map(pizza => pizza.left.topping) + mixed.map(pizza => pizza.right.topping)
   expect Set.of(toppings).size == toppings.size
 }
+
+// ## Against a plain version
+// The proofs allow either side of a tie, any order of serving, and any pairing of halves. This
+// holds those to NOTES.md, and shares no code with the planner.
+
+type Kind = cheese | ham | olive | corn | tuna
+type Few = Int where 1 <= it <= 12
+type People = List<(Few, List<Kind>)> where it.size <= 12
+
+const on_offer: List<Text> = ["olive", "cheese", "ham", "corn"]
+
+// Deals from a pile that has a card for each slice that's wanted, with the pickiest people's on
+// top.
+fn plain_halves(wants: [Want], half_size: Int) -> List<Half> {
+  var pile = List<Want>(), dealt = List<Half>()
+  for choices in 1..=on_offer.size {
+    for want in wants {
+      if on_offer.count(it => want.toppings.has(it)) == choices { pile.grow_by(want.slices, want) }
+    }
+  }
+
+  while not pile.is_empty() {
+    ranked = on_offer.sorted_by(it => -pile.count(card => card.toppings.has(it)))
+    var half = Half { topping: ranked[0] }
+    for _ in 0..half_size {
+      at = pile.find_where(card => card.toppings.has(half.topping)) else break
+      half.eater_ids.push(pile.remove(at).eater_id)
+    }
+
+    dealt.push(half)
+  }
+
+  dealt
+}
+
+fn plain_pizzas(dealt: [Half]) -> List<Pizza> {
+  var paired = List<Half>(), odd = List<Half>()
+  for at, half in dealt {
+    is_last = dealt[at + 1..].all(it => it.topping != half.topping)
+    is_odd = dealt.count(it => it.topping == half.topping) % 2 == 1
+    if is_last and is_odd { odd.push(half) } else { paired.push(half) }
+  }
+
+  if odd.size % 2 == 1 { odd.push(Half { topping: odd[odd.size - 1].topping }) }
+  row = paired.sorted_by(half => half.topping) + odd
+  List.filled_by(row.size / 2, i => Pizza { left: row[2 * i], right: row[2 * i + 1] })
+}
+
+test "the plan is the plain version's" (half_size: Few, people: People) {
+  var wants = List<Want>()
+  for i, (slices, kinds) in people {
+    // Tuna is off the menu, so someone who has ticked nothing else gets cheese too.
+    ticks = if kinds.all(kind => kind is :tuna) { kinds + [:cheese] } else { kinds }
+    wants.push(wanting("{i}", u8(slices), ticks.map(kind => Text(kind.name))))
+  }
+
+  menu = Menu { toppings: ["olive", "cheese", "ham", "corn"], slices_per_pizza: 2 * half_size }
+  expect plan(menu, wants) == plain_pizzas(plain_halves(wants, half_size))
+}
