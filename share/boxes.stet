@@ -17,8 +17,15 @@ pub fn PizzaBox.is_whole(self) -> Bool { @left.topping == @right.topping }
 
 pub fn PizzaBox.spare(self) -> Int { @left.spare + @right.spare }
 
+pub spec fn PizzaBox.is_called(self, name: Str) -> Bool {
+  (left, right) = (@left.topping, @right.topping)
+  if left == right { name == "Whole {right}" } else { name == "Half {left}, half {right}" }
+}
+
 // What to ask the pizzeria for.
 pub fn PizzaBox.name(self) -> Text {
+  claim @is_called(result)
+
   if @is_whole() { "Whole {@left.topping}" } else { "Half {@left.topping}, half {@right.topping}" }
 }
 
@@ -26,6 +33,9 @@ pub fn PizzaBox.name(self) -> Text {
 pub fn PizzaBox.parts(self) -> List<Side> {
   claim result.flat_map(part => part.taken) == @left.taken + @right.taken
   claim result.sum(part => part.spare) == @left.spare + @right.spare
+  claim result == [@left, @right] or every part in result {
+    @left.topping == part.topping and part.topping == @right.topping
+  }
 
   if not @is_whole() { return [@left, @right] }
   [Side { topping: @left.topping, taken: @left.taken + @right.taken, spare: @spare() }]
@@ -34,6 +44,7 @@ pub fn PizzaBox.parts(self) -> List<Side> {
 // Each person who eats from this side, and how many slices they have.
 pub fn Side.shares(self) -> List<(Slice, Int)> {
   claim every (slice, count) in result { count == @taken.count(it => it == slice) }
+  claim result.all_distinct(share => share.0)
   claim result.sum(((_, count)) => count) == @taken.size
 
   var counts = Map<Slice, Int>()

@@ -14,8 +14,25 @@ fn Line.boxes(self) -> Text {
 }
 
 fn lines_of(boxes: [PizzaBox]) -> List<Line> {
+  // The pizzeria is asked for as many pizzas of each kind as there are boxes of it.
+  claim every line in result {
+    line.box_numbers.size == boxes.count(box => box.is_called(line.name))
+  }
+
+  claim result.all_distinct(line => line.name)
+  claim result.sum(line => line.box_numbers.size) == boxes.size
+
   var numbers = Map<Text, List<Text>>()
-  for box in boxes { numbers.get_or_insert(box.name(), []).push("{box.number}") }
+  for at, box in boxes {
+    invariant every name: Text {
+      (numbers.get(name)?.size else 0) == boxes[..at].count(it => it.is_called(name))
+    }
+
+    invariant numbers.values().sum(it => it.size) == at
+
+    numbers.get_or_insert(box.name(), []).push("{box.number}")
+  }
+
   numbers.map((name, box_numbers) => Line { name, box_numbers })
 }
 
