@@ -30,6 +30,7 @@ pub data OrderPage {
 }
 
 export query one(user: User, db: State, id: Text) -> OrderPage {
+  claim succeeds == (user.role > Role.waiting.rank() and db.orders.has(id))
   claim if succeeds and db.is_valid() { result.is_true_to(db, id) }
   claim if succeeds and user.role < Role.organizer.rank() { result.has_only_ticks_of(user.id, db) }
 
@@ -72,6 +73,14 @@ spec fn OrderPage.has_its_pizzas(self, db: State) -> Bool {
   }
 }
 
+// Everyone who has a slice is listed once, with the number that they asked for, and nobody else is.
+spec fn OrderPage.lists_its_eaters(self, db: State) -> Bool {
+  have_names_from(@boxes, @eaters)
+    and @eaters.all_distinct(eater => eater.id)
+    and every eater in @eaters { eater.slices == db.answer(@id, eater.id)?.choice.slices }
+    and @summary.people == @eaters.size
+}
+
 spec fn OrderPage.is_true_to(self, db: State, id: Str) -> Bool {
   @id == id
     and @details == db.orders.row(id)?.details
@@ -79,8 +88,7 @@ spec fn OrderPage.is_true_to(self, db: State, id: Str) -> Bool {
     and @serves_everyone(db)
     and @counts_every_slice()
     and @has_its_pizzas(db)
-    and every eater in @eaters { eater.slices == db.slices_asked(id, eater.id) }
-    and have_names_from(@boxes, @eaters)
+    and @lists_its_eaters(db)
 }
 
 // Each list of ticks on the page is from an answer that this member gave.
