@@ -37,6 +37,89 @@ export query one(user: User, db: State, id: Text) -> OrderPage {
   page(db, access.viewer(user), id)
 }
 
+pub inline fn page(db: State, viewer: Viewer, id: Str) -> OrderPage {
+  claim succeeds == db.orders.has(id)
+  claim if succeeds and db.is_valid() { result.is_true_to(db, id) }
+  claim if succeeds and not viewer.is_organizer { result.has_only_ticks_of(viewer.id, db) }
+
+  Order { organizer_id, details } = access.order(db, viewer, id)
+  closing = access.closing(db, viewer, id)
+  eaters = access.eaters(db, viewer, id)
+  packed = boxed(access.pizzas_of(db, viewer, id), details.menu, eaters)
+  prove if db.is_valid() {
+    eaters.sum(eater => eater.slices)
+      == packed.sum(box => box.left.taken.size + box.right.taken.size)
+  } by {
+    shares_add_up(packed, eaters)
+  }
+
+  OrderPage {
+    id,
+    details,
+    organizer: account.name_of(db, organizer_id),
+    closed: closing.map(it => Closed { by: account.name_of(db, it.organizer_id), at: it.at }),
+    summary: summarize(id, packed, eaters),
+    eaters,
+    boxes: packed,
+    usual: usual_choice(db, viewer, details.menu),
+    may_organize: viewer.is_organizer and closing is none,
+  }
+}
+
+pub fn summarize(order_id: Str, packed: [PizzaBox], eaters: [Eater]) -> Summary {
+  Summary {
+    order_id,
+    pizzas: packed.map(box => box.name()),
+    people: eaters.size,
+    slices: eaters.sum(eater => eater.slices),
+    spare: packed.sum(box => box.spare()),
+  }
+}
+
+// The viewer's answer to the newest order that they've answered, as far as this menu has it.
+fn usual_choice(db: State, viewer: Viewer, menu: Menu) -> Choice? {
+  claim if result is some(usual) and not viewer.is_organizer {
+    is_from_own_answer(usual, viewer.id, db, menu)
+  }
+
+  for (id, _) in access.orders(db, viewer, limit: 20) {
+    if access.eater(db, viewer, id, viewer.id)?.choice is some(last) {
+      return last.limited_to(menu)
+    }
+  }
+
+  none
+}
+
+pub inline fn boxed(planned: [Pizza], menu: Menu, eaters: [Eater]) -> List<PizzaBox> {
+  claim show_pizzas(result, planned, menu)
+  claim every id: Text {
+    result.sum(box => box.slices_for(id)) == planned.sum(pizza => pizza.slices_for(id))
+  }
+
+  claim have_names_from(result, eaters)
+
+  labels =
+    Map.of(eaters, it => (it.id, Slice { eater_id: it.id, name: it.name, is_mine: it.is_mine }))
+  List.filled_by(planned.size, i => PizzaBox {
+    number: i + 1,
+    left: labeled(planned[i].left, menu, labels),
+    right: labeled(planned[i].right, menu, labels),
+  })
+}
+
+inline fn labeled(half: Half, menu: Menu, labels: Map<Text, Slice>) -> Side {
+  proved require every id, label in labels { label.eater_id == id }
+  claim shows_half(result, half, menu)
+  claim every id: Text { result.slices_for(id) == half.slices_for(id) }
+  claim every slice in result.taken { labels.get(slice.eater_id) == slice }
+
+  taken = half.eater_ids.map(id => labels.get(id) else panic("every eater has an answer"))
+  Side { topping: half.topping, spare: menu.slices_per_pizza / 2 - taken.size, taken }
+}
+
+// ## What the claims mean
+
 // Everyone has exactly the slices in their saved answer, all with toppings that they ticked.
 spec fn OrderPage.serves_everyone(self, db: State) -> Bool {
   every eater_id: Text {
@@ -109,76 +192,6 @@ spec fn is_from_own_answer(usual: Choice, user_id: Str, db: State, menu: Menu) -
   }
 }
 
-pub inline fn page(db: State, viewer: Viewer, id: Str) -> OrderPage {
-  claim succeeds == db.orders.has(id)
-  claim if succeeds and db.is_valid() { result.is_true_to(db, id) }
-  claim if succeeds and not viewer.is_organizer { result.has_only_ticks_of(viewer.id, db) }
-
-  Order { organizer_id, details } = access.order(db, viewer, id)
-  closing = access.closing(db, viewer, id)
-  eaters = access.eaters(db, viewer, id)
-  packed = boxed(access.pizzas_of(db, viewer, id), details.menu, eaters)
-  prove if db.is_valid() {
-    eaters.sum(eater => eater.slices)
-      == packed.sum(box => box.left.taken.size + box.right.taken.size)
-  } by {
-    shares_add_up(packed, eaters)
-  }
-
-  OrderPage {
-    id,
-    details,
-    organizer: account.name_of(db, organizer_id),
-    closed: closing.map(it => Closed { by: account.name_of(db, it.organizer_id), at: it.at }),
-    summary: summarize(id, packed, eaters),
-    eaters,
-    boxes: packed,
-    usual: usual_choice(db, viewer, details.menu),
-    may_organize: viewer.is_organizer and closing is none,
-  }
-}
-
-// The first screen shows every open order, so one that panicked would lock the whole club out. This
-// proves that no `panic` of ours is reached, which is why the functions that lead to one are
-// `inline`. It leaves out a total's overflow, and the store's own checks. Nothing calls it.
-pub fn can_always_be_shown(db: State, viewer: Viewer, id: Str) {
-  proved require db.is_valid()
-  claim never panics except [
-    prelude.Slice.sum,
-    boxes.PizzaBox.spare,
-    store.panic_too_many_rows,
-    store.panic_key_has_wrong_type,
-    store.panic_missing_row,
-  ]
-
-  _ = page(db, viewer, id)
-}
-
-pub fn summarize(order_id: Str, packed: [PizzaBox], eaters: [Eater]) -> Summary {
-  Summary {
-    order_id,
-    pizzas: packed.map(box => box.name()),
-    people: eaters.size,
-    slices: eaters.sum(eater => eater.slices),
-    spare: packed.sum(box => box.spare()),
-  }
-}
-
-// The viewer's answer to the newest order that they've answered, as far as this menu has it.
-fn usual_choice(db: State, viewer: Viewer, menu: Menu) -> Choice? {
-  claim if result is some(usual) and not viewer.is_organizer {
-    is_from_own_answer(usual, viewer.id, db, menu)
-  }
-
-  for (id, _) in access.orders(db, viewer, limit: 20) {
-    if access.eater(db, viewer, id, viewer.id)?.choice is some(last) {
-      return last.limited_to(menu)
-    }
-  }
-
-  none
-}
-
 // The side has the half's topping and its eaters, and shows every other slice as spare.
 spec fn shows_half(side: Side, half: Half, menu: Menu) -> Bool {
   side.topping == half.topping
@@ -209,29 +222,18 @@ spec fn names_its_eaters(side: Side, eaters: [Eater]) -> Bool {
   }
 }
 
-pub inline fn boxed(planned: [Pizza], menu: Menu, eaters: [Eater]) -> List<PizzaBox> {
-  claim show_pizzas(result, planned, menu)
-  claim every id: Text {
-    result.sum(box => box.slices_for(id)) == planned.sum(pizza => pizza.slices_for(id))
-  }
+// The first screen shows every open order, so one that panicked would lock the whole club out. This
+// proves that no `panic` of ours is reached, which is why the functions that lead to one are
+// `inline`. It leaves out a total's overflow, and the store's own checks. Nothing calls it.
+pub fn can_always_be_shown(db: State, viewer: Viewer, id: Str) {
+  proved require db.is_valid()
+  claim never panics except [
+    prelude.Slice.sum,
+    boxes.PizzaBox.spare,
+    store.panic_too_many_rows,
+    store.panic_key_has_wrong_type,
+    store.panic_missing_row,
+  ]
 
-  claim have_names_from(result, eaters)
-
-  labels =
-    Map.of(eaters, it => (it.id, Slice { eater_id: it.id, name: it.name, is_mine: it.is_mine }))
-  List.filled_by(planned.size, i => PizzaBox {
-    number: i + 1,
-    left: labeled(planned[i].left, menu, labels),
-    right: labeled(planned[i].right, menu, labels),
-  })
-}
-
-inline fn labeled(half: Half, menu: Menu, labels: Map<Text, Slice>) -> Side {
-  proved require every id, label in labels { label.eater_id == id }
-  claim shows_half(result, half, menu)
-  claim every id: Text { result.slices_for(id) == half.slices_for(id) }
-  claim every slice in result.taken { labels.get(slice.eater_id) == slice }
-
-  taken = half.eater_ids.map(id => labels.get(id) else panic("every eater has an answer"))
-  Side { topping: half.topping, spare: menu.slices_per_pizza / 2 - taken.size, taken }
+  _ = page(db, viewer, id)
 }

@@ -26,64 +26,6 @@ pub type State {
 
 pub State is store.Tables
 
-// A saved answer, as claims read it. This never runs, so it can't give one away.
-pub spec fn State.answer(self, order_id: Str, eater_id: Str) -> Answer? {
-  stored = try @answers.row((order_id, eater_id))
-  stored.read(private_rows.read_as(stored.owner))
-}
-
-pub spec fn State.slices_asked(self, order_id: Str, eater_id: Str) -> Int {
-  @answer(order_id, eater_id)?.choice.slices else 0
-}
-
-pub spec fn State.has_ticked(self, order_id: Str, eater_id: Str, topping: Str) -> Bool {
-  @answer(order_id, eater_id) is some(answer)
-    and any tick in answer.choice.toppings { tick == topping }
-}
-
-// The pizzas give everyone just the slices in their saved answer, with toppings that they ticked.
-pub spec fn State.is_served_by(self, order_id: Str, pizzas: [Pizza]) -> Bool {
-  every id: Text {
-    pizzas.sum(pizza => pizza.slices_for(id)) == @slices_asked(order_id, id)
-  }
-    and every pizza in pizzas {
-      @allows(order_id, pizza.left) and @allows(order_id, pizza.right)
-    }
-}
-
-spec fn State.allows(self, order_id: Str, half: Half) -> Bool {
-  @orders.row(order_id) is some(order)
-    and any topping in order.details.menu.toppings { topping == half.topping }
-    and half.eater_ids.size <= order.details.menu.slices_per_pizza / 2
-    and every id in half.eater_ids { @has_ticked(order_id, id, half.topping) }
-}
-
-// What's true of the saved rows at all times, which other proofs rest on.
-pub spec fn State.is_valid(self) -> Bool { @answers_fit_menus() and @closings_serve_answers() }
-
-spec fn State.answers_fit_menus(self) -> Bool {
-  every key: (Text, Text) {
-    if @answer(key.0, key.1) is some(answer) {
-      @orders.row(key.0) is some(order) and answer.choice.fits(order.details.menu)
-    }
-  }
-}
-
-spec fn State.closings_serve_answers(self) -> Bool {
-  every id: Text {
-    if @closings.row(id) is some(closing) {
-      @orders.row(id) is not none and @is_served_by(id, closing.pizzas)
-    }
-  }
-}
-
-pub proof fn new_state_is_valid() { claim State {}.is_valid() }
-
-// The menu of an order that's taking answers.
-pub spec fn State.open_menu(self, order_id: Str) -> Menu? {
-  if @closings.row(order_id) is none { @orders.row(order_id)?.details.menu } else { none }
-}
-
 pub const database = saved_state.Database<State>.new()
 
 // Users sign in with an email address that they've shown is theirs. Their session is in a cookie.
@@ -234,4 +176,64 @@ fn State.choices(self, order_id: Str) -> Map<Text, Choice> {
 // The claim in main.stet keeps this for the rules and invariants.
 fn opened(stored: Private<Answer>) -> Answer {
   stored.read(private_rows.read_as(stored.owner)) else panic("its owner can read it")
+}
+
+// ## What claims say of the rows
+
+// A saved answer, as claims read it. This never runs, so it can't give one away.
+pub spec fn State.answer(self, order_id: Str, eater_id: Str) -> Answer? {
+  stored = try @answers.row((order_id, eater_id))
+  stored.read(private_rows.read_as(stored.owner))
+}
+
+pub spec fn State.slices_asked(self, order_id: Str, eater_id: Str) -> Int {
+  @answer(order_id, eater_id)?.choice.slices else 0
+}
+
+pub spec fn State.has_ticked(self, order_id: Str, eater_id: Str, topping: Str) -> Bool {
+  @answer(order_id, eater_id) is some(answer)
+    and any tick in answer.choice.toppings { tick == topping }
+}
+
+// The pizzas give everyone just the slices in their saved answer, with toppings that they ticked.
+pub spec fn State.is_served_by(self, order_id: Str, pizzas: [Pizza]) -> Bool {
+  every id: Text {
+    pizzas.sum(pizza => pizza.slices_for(id)) == @slices_asked(order_id, id)
+  }
+    and every pizza in pizzas {
+      @allows(order_id, pizza.left) and @allows(order_id, pizza.right)
+    }
+}
+
+spec fn State.allows(self, order_id: Str, half: Half) -> Bool {
+  @orders.row(order_id) is some(order)
+    and any topping in order.details.menu.toppings { topping == half.topping }
+    and half.eater_ids.size <= order.details.menu.slices_per_pizza / 2
+    and every id in half.eater_ids { @has_ticked(order_id, id, half.topping) }
+}
+
+// What's true of the saved rows at all times, which other proofs rest on.
+pub spec fn State.is_valid(self) -> Bool { @answers_fit_menus() and @closings_serve_answers() }
+
+spec fn State.answers_fit_menus(self) -> Bool {
+  every key: (Text, Text) {
+    if @answer(key.0, key.1) is some(answer) {
+      @orders.row(key.0) is some(order) and answer.choice.fits(order.details.menu)
+    }
+  }
+}
+
+spec fn State.closings_serve_answers(self) -> Bool {
+  every id: Text {
+    if @closings.row(id) is some(closing) {
+      @orders.row(id) is not none and @is_served_by(id, closing.pizzas)
+    }
+  }
+}
+
+pub proof fn new_state_is_valid() { claim State {}.is_valid() }
+
+// The menu of an order that's taking answers.
+pub spec fn State.open_menu(self, order_id: Str) -> Menu? {
+  if @closings.row(order_id) is none { @orders.row(order_id)?.details.menu } else { none }
 }
