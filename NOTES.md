@@ -32,11 +32,13 @@
 
 ## Other rules
 - Of toppings that cover equally many slices, the one that's first on the menu is chosen.
+- A half has no spare slice while anyone who'd eat its topping is still waiting.
 - A half's slices go first to the people who ticked the fewest of the menu's toppings.
 - Halves with the same topping are boxed as whole pizzas, and the rest as half-and-half. If one half
   is left alone, it's ordered as a whole pizza, and the other half is spare.
 - A member can answer for guests, who need no account. The guest's slices are theirs to change.
 - An order has up to 20 toppings and 200 people, a pizza up to 24 slices, and a person asks for 1 to 24.
+- An answer is saved with just its ticks that are on the menu at the time, and is refused if none are.
 - The form offers a member's last answer, but nothing is ordered until they send it.
 - If the pizzas or the totals change while the organizer confirms, the order stays open and they're told.
 - An order with no answers can't be closed, and the pizzeria's ticket only appears once it is closed.
