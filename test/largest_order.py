@@ -6,6 +6,7 @@ import json
 import os
 import subprocess
 import time
+import timeit
 import urllib.request
 import uuid
 
@@ -47,6 +48,11 @@ def server():
         process.wait()
 
 
+def seconds_for(name, **arguments):
+    """Gives the quickest of several tries, since the machine may be busy."""
+    return min(timeit.repeat(lambda: call(name, **arguments), number=1, repeat=7))
+
+
 # Each guest ticks all but one of the toppings, and a half is one slice, which is the most work.
 ticks = {f"{n:0100}": [it for it in MENU if it != MENU[n % 20]] for n in range(PEOPLE)}
 
@@ -57,10 +63,14 @@ with server():
         guest = {"name": name, "choice": {"slices": SLICES, "toppings": toppings}}
         call("answers/add_guest", order_id=order_id, guest=guest)
 
-    began = time.monotonic()
     planned = call("orders/one", id=order_id)
-    print(f"Planning took {time.monotonic() - began:.2f} s.")
+    while_open = seconds_for("orders/one", id=order_id)
     call("closing/close", seen=planned["summary"])
+
+    # A closed order has the same reply with no planning, so it's a yardstick on any machine.
+    once_closed = seconds_for("orders/one", id=order_id)
+    print(f"Showing it took {while_open:.3f} s while open, and {once_closed:.3f} s once closed.")
+    assert while_open < 10 * once_closed
 
 with server():
     closed = call("orders/one", id=order_id)
