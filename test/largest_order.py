@@ -1,9 +1,10 @@
 #!/usr/bin/env python3
-"""Puts the largest order that's allowed through the built server, and reads it after a restart."""
+"""Times the largest orders that are allowed on the built server, and reads them after a restart."""
 import collections
 import contextlib
 import json
 import os
+import random
 import subprocess
 import time
 import timeit
@@ -53,11 +54,14 @@ def seconds_for(name, **arguments):
     return min(timeit.repeat(lambda: call(name, **arguments), number=1, repeat=7))
 
 
-# Each guest ticks all but one of the toppings, and a half is one slice, which is the most work.
-ticks = {f"{n:0100}": [it for it in MENU if it != MENU[n % 20]] for n in range(PEOPLE)}
+def without(*toppings):
+    return [it for it in MENU if it not in toppings]
 
-with server():
-    setup = {"title": "Feast", "date": "2999-01-01", "toppings": MENU, "slices_per_pizza": 2}
+
+def fill_and_close(crowd, ticks):
+    """Returns the order as it was just before it closed."""
+    # A half is one slice, which makes the most halves.
+    setup = {"title": crowd, "date": "2999-01-01", "toppings": MENU, "slices_per_pizza": 2}
     order_id = call("organizing/start", typed=setup)
     for name, toppings in ticks.items():
         guest = {"name": name, "choice": {"slices": SLICES, "toppings": toppings}}
@@ -69,17 +73,40 @@ with server():
 
     # A closed order has the same reply with no planning, so it's a yardstick on any machine.
     once_closed = seconds_for("orders/one", id=order_id)
-    print(f"Showing it took {while_open:.3f} s while open, and {once_closed:.3f} s once closed.")
+    print(f"{crowd}: shown in {while_open:.3f} s while open, and {once_closed:.3f} s once closed.")
     assert while_open < 10 * once_closed
+    return planned
+
+
+def check_served(order, ticks):
+    served = collections.Counter()
+    for box in order["boxes"]:
+        for side in box["left"], box["right"]:
+            for piece in side["taken"]:
+                assert side["topping"] in ticks[piece["name"]]
+                served[piece["name"]] += 1
+    assert served == {name: SLICES for name in ticks}
+
+
+# What guest number n ticks. Each of these is hard on a different way of planning.
+draw = random.Random(1)
+CROWDS = {
+    "All but one topping": lambda n: without(MENU[n % 20]),
+    "Anything": lambda n: MENU,
+    "Any toppings at random": lambda n: draw.sample(MENU, draw.randint(1, 20)),
+    "The front of the line waits longest": lambda n: (
+        draw.sample(MENU[:19], 6) + (MENU[19:] if n >= 80 else [])
+    ),
+}
+
+orders = []
+with server():
+    for crowd, ticks_of in CROWDS.items():
+        ticks = {f"{n:0100}": ticks_of(n) for n in range(PEOPLE)}
+        orders.append((fill_and_close(crowd, ticks), ticks))
 
 with server():
-    closed = call("orders/one", id=order_id)
-
-assert closed["closed"] and closed["boxes"] == planned["boxes"]
-served = collections.Counter()
-for box in closed["boxes"]:
-    for side in box["left"], box["right"]:
-        for piece in side["taken"]:
-            assert side["topping"] in ticks[piece["name"]]
-            served[piece["name"]] += 1
-assert served == {name: SLICES for name in ticks}
+    for planned, ticks in orders:
+        closed = call("orders/one", id=planned["id"])
+        assert closed["closed"] and closed["boxes"] == planned["boxes"]
+        check_served(closed, ticks)
