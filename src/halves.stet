@@ -29,6 +29,15 @@ spec fn covered_by(topping: Str, wants: [Want]) -> Int {
   wants.sum(want => if want.toppings.has(topping) { Int(want.slices) } else { 0 })
 }
 
+// A running count of `covered_by`, since counting afresh for each half is too slow for a big order.
+data Demand { topping: Text, slices: Int }
+
+spec fn are_counts_of(demands: [Demand], wants: [Want]) -> Bool {
+  every demand in demands { demand.slices == covered_by(demand.topping, wants) }
+}
+
+spec fn toppings_of(demands: [Demand]) -> [Text] { demands.map(demand => demand.topping) }
+
 pub spec fn can_be_served(menu: [Text], wants: [Want]) -> Bool {
   every want in wants {
     any topping in menu { want.toppings.has(topping) }
@@ -89,13 +98,14 @@ pub fn build(menu: [Text], half_size: u8, wants: [Want]) -> List<Half> {
   claim if succeeds and has_each_once(wants) { are_each_best(result, menu, half_size, wants) }
   claim terminates
 
-  var waiting = wants.list(), halves = List<Half>()
+  var waiting = wants.list(), demands = count_demands(menu, wants), halves = List<Half>()
   while waiting.any(want => want.slices > 0) {
     invariant every id: Text {
       halves.sum(half => half.slices_for(id)) + slices_wanted(waiting, id)
         == slices_wanted(wants, id)
     }
 
+    invariant toppings_of(demands) == menu and are_counts_of(demands, waiting)
     invariant are_same_people(waiting, wants)
     invariant if has_each_once(wants) {
       every i in 0..wants.size { waiting[i].slices == wants[i].left_after(halves) }
@@ -110,41 +120,53 @@ pub fn build(menu: [Text], half_size: u8, wants: [Want]) -> List<Half> {
       }
     }
 
-    topping = most_wanted(menu, waiting) else fail NothingToEat {}
-    halves.push(serve(edit waiting, topping, half_size))
+    topping = most_wanted(demands) else fail NothingToEat {}
+    halves.push(serve(edit waiting, edit demands, topping, half_size))
   }
 
   halves
 }
 
+fn count_demands(menu: [Text], wants: [Want]) -> List<Demand> {
+  claim toppings_of(result) == menu and are_counts_of(result, wants)
+
+  menu.map(topping => Demand {
+    topping,
+    slices: wants.sum(want => if want.would_take(topping) { Int(want.slices) } else { 0 }),
+  })
+}
+
 // Returns none if nobody who is waiting would eat anything on the menu.
-fn most_wanted(menu: [Text], waiting: [Want]) -> Text? {
+fn most_wanted(demands: [Demand]) -> Text? {
   claim if result is some(chosen) {
-    menu.has(chosen)
-      and covered_by(chosen, waiting) > 0
-      and every other in menu { covered_by(other, waiting) <= covered_by(chosen, waiting) }
+    any demand in demands {
+      demand.topping == chosen
+        and demand.slices > 0
+        and every other in demands { other.slices <= demand.slices }
+    }
   } else {
-    every other in menu { covered_by(other, waiting) <= 0 }
+    every other in demands { other.slices <= 0 }
   }
 
   var best: Text? = none, most = 0
-  for at, topping in menu {
-    invariant every other in menu[..at] { covered_by(other, waiting) <= most }
-    invariant if best is some(it) {
-      menu.has(it) and most == covered_by(it, waiting)
+  for at, demand in demands {
+    invariant every other in demands[..at] { other.slices <= most }
+    invariant if best is some(topping) {
+      most > 0 and any it in demands { it.topping == topping and it.slices == most }
     } else {
       most == 0
     }
 
-    covered = waiting.sum(want => if want.would_take(topping) { Int(want.slices) } else { 0 })
-    if covered > most { (best, most) = (some(topping), covered) }
+    if demand.slices > most { (best, most) = (some(demand.topping), demand.slices) }
   }
 
   best
 }
 
 // Hands out one half, and takes its slices off what's still wanted.
-fn serve(edit waiting: List<Want>, topping: Str, half_size: u8) -> Half {
+fn serve(edit waiting: List<Want>, edit demands: List<Demand>, topping: Str, half_size: u8) -> Half {
+  proved require are_counts_of(demands, waiting)
+  claim are_counts_of(demands, waiting) and toppings_of(demands) == toppings_of(old demands)
   claim result.suits(old waiting, half_size) and are_same_people(waiting, old waiting)
   claim every id: Text {
     result.slices_for(id) + slices_wanted(waiting, id) == slices_wanted(old waiting, id)
@@ -164,13 +186,26 @@ fn serve(edit waiting: List<Want>, topping: Str, half_size: u8) -> Half {
   var half = Half { topping }
   while half.eater_ids.size < half_size {
     invariant half.eater_ids.size + covered_by(topping, waiting) == covered_by(topping, old waiting)
+    invariant are_counts_of(demands, waiting) and toppings_of(demands) == toppings_of(old demands)
 
     next = waiting.find_where(want => want.would_take(topping)) else break
     waiting[next].slices -= 1
+    take_slice_off(edit demands, waiting[next].toppings)
     half.eater_ids.push(waiting[next].eater_id)
   }
 
   half
+}
+
+fn take_slice_off(edit demands: List<Demand>, ticks: [Text]) {
+  claim toppings_of(demands) == toppings_of(old demands)
+  claim every i, was in old demands {
+    demands[i].slices == was.slices - (if ticks.has(was.topping) { 1 } else { 0 })
+  }
+
+  for edit demand in demands {
+    if ticks.has(demand.topping) { demand.slices -= 1 }
+  }
 }
 
 spec fn are_same_people(a: [Want], b: [Want]) -> Bool {
