@@ -102,6 +102,18 @@ test "a topping can leave the menu, unless it's all that someone would eat" {
   })
 }
 
+test "respelling a topping doesn't take away the ticks that it has" {
+  play(() => {
+    (olga, ann) = (organizer(), member("Ann"))
+    id = start_order(olga)
+    ask(ann, id, 4, ["Cheese", "Olive"])
+    ask(olga, id, 4, ["Ham", "Olive"])
+    expect set_toppings(olga, id, ["Cheese", "Ham", "olive"]) fails e
+      and e.message == "People have ticked “Olive”, so keep that spelling."
+    expect ann.send(Server.orders.one(id)).boxes[0].left.topping == "Olive"
+  })
+}
+
 test "an order can't be moved into the past, or called off from a screen that's behind" {
   play(() => {
     olga = organizer()
