@@ -1,5 +1,6 @@
 import test_tabs { css }
 import server/scenarios { TestClient, becomes_true, wait }
+import ../share/menu { Topping }
 import ./account { joined }
 import ./club {
   ask, busy_night, call_off, close_order, member, organizer, set_toppings, start_order,
@@ -111,6 +112,51 @@ test "respelling a topping doesn't take away the ticks that it has" {
     expect set_toppings(olga, id, ["Cheese", "Ham", "olive"]) fails e
       and e.message == "People have ticked “Olive”, so keep that spelling."
     expect ann.send(Server.orders.one(id)).boxes[0].left.topping == "Olive"
+  })
+}
+
+// A reader would take all of these for one topping.
+const spellings: List<Topping> = [
+  "Hot jalapeño",
+  "HOT JALAPEÑO",
+  "Hot jalapen\u{303}o",
+  "Hot  jalapeño",
+  "Hot\u{a0}jalapeño",
+]
+
+test "however a ticked topping is spelled in an edit, the menu has it once and its tick counts" {
+  play(() => {
+    olga = organizer()
+    for ticked in spellings {
+      id = olga.send(Server.organizing.start(Setup(game_night([ticked, "Ham"]))))
+      ask(olga, id, 1, [ticked, "Ham"])
+      for other in spellings {
+        // It's replaced, listed twice, taken off, put back, and spelled as it first was.
+        menus: List<List<Topping>> = [
+          [other, "Ham"],
+          [other, ticked, "Ham"],
+          ["Ham"],
+          [other, "Ham"],
+          [ticked, "Ham"],
+        ]
+        for toppings in menus {
+          change = Edit.of(olga.send(Server.organizing.setup_of(id)), Setup(game_night(toppings)))
+          status = olga.post_call(Server.organizing.update(id, change)).status()
+          order = olga.send(Server.orders.one(id))
+          offered = order.details.menu.toppings
+          expect offered.size <= 2 and order.boxes[0].left.topping == offered[0]
+          expect status == if toppings[0] == ticked or toppings[0] == "Ham" { 200 } else { 400 }
+        }
+      }
+    }
+  })
+}
+
+test "a topping that nobody has ticked can be respelled" {
+  play(() => {
+    night = busy_night()
+    set_toppings(night.olga, night.id, ["CHEESE", "Ham", "Olive"])
+    expect night.olga.send(Server.organizing.setup_of(night.id)).toppings[0] == "CHEESE"
   })
 }
 
