@@ -43,6 +43,8 @@
 - If the pizzas or the totals change while the organizer confirms, the order stays open and they're told.
 - An order with no answers can't be closed, and the pizzeria's ticket only appears once it is closed.
 - A topping can leave an open order's menu unless it's all that someone would eat. The organizer is told who.
+- Names that differ only in case or spacing are one topping. Once someone in an order has ticked it,
+  an edit that respells it is refused.
 - An order can't be given a date that's over in every time zone. A date never closes an order by itself.
 - Calling off an open order deletes it and its answers. A closed order is kept for good.
 - People can change their own name, and every order then shows the new one, even a closed one.

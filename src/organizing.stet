@@ -5,7 +5,7 @@ import ../share/menu { Menu }
 import ./access { Eater }
 import ./orders { Summary }
 import ./records { Order }
-import ./setup { Setup }
+import ./setup { Setup, topping_key }
 import ./state { State }
 
 // A club mostly orders from the same place, so a new order begins from the last one.
@@ -39,10 +39,23 @@ export mutation update(
   typed = change.over(Setup(order.details))
   if typed.date != order.details.date { typed.check_date(tx.now) }
 
-  details = typed.details()
-  check_everyone_can_eat(details.menu, access.eaters(db, organizer, id))
+  (details, eaters) = (typed.details(), access.eaters(db, organizer, id))
+  check_spellings(details.menu, order.details.menu, eaters)
+  check_everyone_can_eat(details.menu, eaters)
   db.orders.put(id, Order { ..order, details })
   Setup(details)
+}
+
+// A tick names its topping letter for letter, so it wouldn't count toward another spelling.
+fn check_spellings(menu: Menu, old_menu: Menu, eaters: [Eater]) {
+  ticks = eaters.filter_map(eater => eater.choice).flat_map(choice => choice.toppings)
+  for topping in menu.toppings {
+    if old_menu.toppings.has(topping) or ticks.has(topping) { continue }
+    key = topping_key(topping)
+    if ticks.first_where(tick => topping_key(tick) == key) is some(ticked) {
+      fail calls.invalid("People have ticked “{ticked}”, so keep that spelling.", field: "toppings")
+    }
+  }
 }
 
 fn check_everyone_can_eat(menu: Menu, eaters: [Eater]) {

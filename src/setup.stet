@@ -31,12 +31,15 @@ pub fn Setup.check_date(self, now: Moment) {
   }
 }
 
+// Names that differ only in case or spacing have the same key, and mean the same topping.
+pub fn topping_key(name: Str) -> Text { unicode.name_key(unicode.words(name).join(" ")) }
+
 // Trims the names, and drops any that's blank or repeats an earlier one.
 fn tidy(typed: [Text]) -> Toppings {
   var toppings = List<Topping>(), keys = Set<Text>()
   for entry in typed {
     name = unicode.trim(entry)
-    if name.is_empty() or not keys.add(unicode.name_key(name)) { continue }
+    if name.is_empty() or not keys.add(topping_key(name)) { continue }
     topping = Topping.of(name)
       else fail calls.invalid("Keep a topping's name to 40 characters.", field: "toppings")
     toppings.push(topping)
@@ -47,6 +50,7 @@ fn tidy(typed: [Text]) -> Toppings {
 }
 
 expect tidy([" Ham ", "", "HAM", "Jalapeño", "JALAPEÑO"]) == ["Ham", "Jalapeño"]
+expect tidy(["Four cheese", "Four  cheese"]) == ["Four cheese"]
 expect tidy([" "]) fails _
 expect tidy(["x".repeat(41)]) fails _
 expect tidy(List.filled_by(21, i => "{i}")) fails _
