@@ -40,6 +40,8 @@
 - An order has up to 20 toppings and 200 people, a pizza up to 24 slices, and a person asks for 1 to 24.
 - An answer is saved with just its ticks that are on the menu at the time, and is refused if none are.
 - The form offers a member's last answer, but nothing is ordered until they send it.
+- An organizer's unsent form, and the lines that they've ticked on a ticket, are kept in their browser.
+  Slices and ticks that a member hasn't sent may be lost at a reload.
 - If the pizzas or the totals change while the organizer confirms, the order stays open and they're told.
 - An order with no answers can't be closed, and the pizzeria's ticket only appears once it is closed.
 - A topping can leave an open order's menu unless it's all that someone would eat. The organizer is told who.

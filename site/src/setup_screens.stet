@@ -1,4 +1,5 @@
 // The screens where an organizer fills in an order's details.
+import drafts
 import editing { Draft }
 import locale
 import router
@@ -30,10 +31,11 @@ view NewOrderScreen() at "/new-order" in Shell {
     }
   >
     <h1>"Start an order"</h1>
+    <drafts.Autosave name="order"/>
     <SetupFields draft={edit @draft}/>
     <footer>
       <button class="primary">"Open it to the club"</button>
-      <button type="button" on.click={router.push("/")}>"Never mind"</button>
+      <button type="button" on.click={form.reset(); router.push("/")}>"Never mind"</button>
     </footer>
   </form>
 }
@@ -53,10 +55,11 @@ view EditOrderScreen(id: Text) at "/orders/{id}/edit" in Shell {
     }
   >
     <h1>"Edit the order"</h1>
+    <drafts.Autosave name="order"/>
     <SetupFields draft={edit @draft}/>
     <footer>
       <button class="primary">"Save"</button>
-      <button type="button" on.click={router.push("/orders/{id}")}>"Never mind"</button>
+      <button type="button" on.click={form.reset(); router.push("/orders/{id}")}>"Never mind"</button>
     </footer>
   </form>
 }

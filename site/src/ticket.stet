@@ -1,5 +1,6 @@
 // A closed order, laid out to be read down the phone.
 import icons { Icon }
+import storage
 import widgets/toasts
 import ../../share/boxes { PizzaBox }
 import ../../src/orders { OrderPage }
@@ -41,6 +42,16 @@ pub view Ticket(order: OrderPage) {
   live pizzas = order.boxes.size.with_noun("pizza", "pizzas")
   live total = "{@pizzas}, {order.details.menu.slices_per_pizza} slices to a pizza"
 
+  // A phone may reload the page while the organizer is on the call.
+  live read_out = storage.slot("read out {order.id}", List<Text>())
+
+  fn set_read_out(name: Text, is_read: Bool) {
+    @read_out.change(names => {
+      names.retain(other => other != name)
+      if is_read { names.push(name) }
+    })
+  }
+
   fn copy_order() {
     if await Clipboard.write("{@total}:\n{@lines.map(line => line.wording()).join("\n")}") {
       toasts.show("The order has been copied.", kind: :success)
@@ -56,7 +67,7 @@ pub view Ticket(order: OrderPage) {
     }
     for line in @lines {
       <label>
-        <input type="checkbox" data-never-store=""/>
+        <input type="checkbox" data-never-store="" checked={@read_out.value.has(line.name)} on.change={set_read_out(line.name, checked)}/>
         <strong>{line.wording()}</strong>
         <small>{line.boxes()}</small>
       </label>
