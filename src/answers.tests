@@ -99,6 +99,15 @@ test "a mistake in an answer is explained" with test_tabs {
   })
 }
 
+test "one slice fewer than too many is the most that's allowed" with test_tabs {
+  play(() => {
+    tab = member("Ann").open_tab("/orders/{start_order(organizer())}")
+    tab.type(css(".stepper input"), "25")
+    tab.click("One slice fewer")
+    expect tab.value(css(".stepper input")) == "24"
+  })
+}
+
 test "an answer is saved once, whatever the network does" with test_tabs {
   play(() => {
     tab = member("Ann").open_tab("/orders/{start_order(organizer())}")
