@@ -99,12 +99,18 @@ test "a mistake in an answer is explained" with test_tabs {
   })
 }
 
-test "one slice fewer than too many is the most that's allowed" with test_tabs {
+test "a step from any number gives the nearest count that's allowed" with test_tabs {
   play(() => {
     tab = member("Ann").open_tab("/orders/{start_order(organizer())}")
-    tab.type(css(".stepper input"), "25")
-    tab.click("One slice fewer")
-    expect tab.value(css(".stepper input")) == "24"
+    allowed = List.filled_by(24, i => i + 1)
+    for typed in List.filled_by(30, i => i - 2) + [Int.min_value(), Int.max_value()] {
+      for (button, step) in [("One slice fewer", -1), ("One slice more", 1)] {
+        tab.type(css(".stepper input"), "{typed}")
+        tab.click(button)
+        nearest = allowed.min_by(count => (i128(typed) + step - count).abs())
+        expect tab.value(css(".stepper input")).to_int() == nearest
+      }
+    }
   })
 }
 
