@@ -23,7 +23,11 @@ pub view ToppingTicks(edit ticks: Draft<Ticks>, menu: Menu) {
 pub view SliceStepper(edit slices: Draft<SliceCount>) {
   live count = @slices.value() else 0
 
-  fn step(by: Int) { @slices.set((@count + by).clamp(1, max_slices)) }
+  // This goes by what the field shows, since that may be out of range.
+  fn step(by: Int) {
+    shown = @slices.text().trim().to_int() else @count
+    @slices.set(shown.clamp(1 - by, max_slices - by) + by)
+  }
 
   <fieldset class="stepper" name="slices">
     <legend>"How many slices?"</legend>
