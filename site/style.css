@@ -22,7 +22,8 @@
 fieldset[name=code] { display: contents }
 
 .columns { align-items: start }
-h1 { overflow-wrap: anywhere }
+h1, hgroup, .order > aside, .portions { overflow-wrap: anywhere }
+hgroup .badge { flex-shrink: 1; white-space: normal }
 .empty > svg { width: 3rem; height: 3rem; color: var(--primary-text) }
 
 .setup { width: 100%; max-width: 40rem; margin-inline: auto; --column-width: 10rem }

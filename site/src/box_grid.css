@@ -16,13 +16,14 @@
   border-radius: var(--radius);
   background: var(--cardboard);
   box-shadow: inset 0 0 0 1px #0000000f, 0 3px 0 #0000001a;
+  overflow-wrap: anywhere;
 }
 .box :global(.pizza) { order: -1; max-width: 16rem; margin-inline: auto }
 .box-number { position: absolute; inset-block-start: 0.5rem; inset-inline-start: 0.5rem }
-.box h3 { margin: 0; font-size: 1.0625rem; line-height: 1.4; overflow-wrap: anywhere }
+.box h3 { margin: 0; font-size: 1.0625rem; line-height: 1.4 }
 
 .shares { display: flex; flex-wrap: wrap; gap: 0.25rem; margin: 0; font-size: 0.8125rem }
 .shares strong { display: flex; flex-basis: 100%; align-items: center; gap: 0.375rem }
-.share { padding: 0.0625rem 0.5rem; border-radius: 0.75rem; background: var(--card); overflow-wrap: anywhere }
+.share { padding: 0.0625rem 0.5rem; border-radius: 0.75rem; background: var(--card) }
 .share.mine { background: var(--mine); color: #fff }
 .share.spare { outline: 1px dashed var(--muted-foreground); outline-offset: -1px; background: none }
