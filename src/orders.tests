@@ -1,6 +1,6 @@
 import test_tabs { css }
 import server/scenarios { becomes_true }
-import ./club { ask, busy_night, organizer, start_order }
+import ./club { ask, bring, busy_night, member, organizer, start_order }
 import ./main { play }
 import ./people { invited }
 
@@ -80,5 +80,18 @@ test "everyone sees who eats what, and an organizer also sees their ticks"
 
     // Olive now goes first. Bo's last slice is a tie, which ham wins by its place on the menu.
     expect olga.texts(css("tbody li")) == ["Box 1 2 × Olive", "Box 1 1 × Ham", "Box 1 2 × Olive"]
+  })
+}
+
+test "a huge order's later boxes are only drawn when they're asked for" with scenarios, test_tabs {
+  set_time_limit(2m)
+  play(() => {
+    (olga, mal) = (organizer(), member("Mal"))
+    id = start_order(olga)
+    for number in 1..=21 { bring(mal, id, "Guest {number}", 24, ["Ham"]) }
+    tab = olga.open_tab("/orders/{id}")
+    expect tab.count(css(".box")) == 60
+    tab.click("Show all 63 boxes")
+    expect tab.count(css(".box")) == 63 and not tab.is_visible("Show all 63 boxes")
   })
 }
