@@ -95,3 +95,25 @@ test "a huge order's later boxes are only drawn when they're asked for" with sce
     expect tab.count(css(".box")) == 63 and not tab.is_visible("Show all 63 boxes")
   })
 }
+
+test "once an order is large, more guests add little to anyone else's screens"
+    with scenarios, test_tabs {
+  set_time_limit(5m)
+  play(() => {
+    (olga, mal) = (organizer(), member("Mal"))
+    id = start_order(olga)
+    addresses: List<Text> = ["/", "/orders/{id}", "/orders/{id}?show=eaters"]
+    var sizes = List<List<Int>>()
+    for _ in 0..2 {
+      for _ in 0..50 { bring(mal, id, "Gus", 24, ["Ham"]) }
+      sizes.push(addresses.map(address => {
+        tab = olga.open_tab(address)
+        elements = tab.count(css("*"))
+        tab.close()
+        elements
+      }))
+    }
+
+    for i in 0..addresses.size { expect sizes[1][i] - sizes[0][i] < 50 }
+  })
+}
