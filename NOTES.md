@@ -38,6 +38,7 @@
   is left alone, it's ordered as a whole pizza, and the other half is spare.
 - A member can answer for guests, who need no account. The guest's slices are theirs to change.
 - An order has up to 20 toppings and 200 people, a pizza up to 24 slices, and a person asks for 1 to 24.
+- An order's screen draws its first 60 boxes, and has a button for the rest.
 - An answer is saved with just its ticks that are on the menu at the time, and is refused if none are.
 - The form offers a member's last answer, but nothing is ordered until they send it.
 - An organizer's unsent form, and the lines that they've ticked on a ticket, are kept in their browser.

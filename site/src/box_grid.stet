@@ -3,12 +3,18 @@ import ../../share/boxes { PizzaBox, Side }
 import ./pizza_picture { PizzaPicture }
 import ./topping_art { ToppingIcon }
 
+// An order can have thousands of boxes, and drawing them all would freeze the page.
+const boxes_at_first = 60
+
 pub view BoxGrid(boxes: List<PizzaBox>) {
+  var shows_all = false
+  live count = if @shows_all { boxes.size } else { min(boxes.size, boxes_at_first) }
+
   if boxes.is_empty() {
     <p class="empty">"The pizzas will appear here as people answer."</p>
   }
   <ul class="boxes">
-    for box in boxes {
+    for box in boxes[..@count] {
       <li class="box">
         <h3><span class="box-number">"Box {box.number}"</span>" {box.name()}"</h3>
         <PizzaPicture box={box}/>
@@ -18,6 +24,9 @@ pub view BoxGrid(boxes: List<PizzaBox>) {
       </li>
     }
   </ul>
+  if @count < boxes.size {
+    <button on.click={@shows_all = true}>"Show all {boxes.size} boxes"</button>
+  }
   if not boxes.is_empty() {
     <small class="muted">
       "Each half gets the topping that covers the most slices still wanted. "
