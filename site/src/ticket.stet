@@ -1,5 +1,6 @@
 // A closed order, laid out to be read down the phone.
 import icons { Icon }
+import json { Json }
 import storage
 import widgets/toasts
 import ../../share/boxes { PizzaBox }
@@ -37,18 +38,23 @@ fn lines_of(boxes: [PizzaBox]) -> List<Line> {
   numbers.map((name, box_numbers) => Line { name, box_numbers })
 }
 
+// The names of the lines that have been ticked, which the browser keeps.
+data ReadOut { names: List<Text> = [] }
+
+ReadOut is Json
+
 pub view Ticket(order: OrderPage) {
   live lines = lines_of(order.boxes)
   live pizzas = order.boxes.size.with_noun("pizza", "pizzas")
   live total = "{@pizzas}, {order.details.menu.slices_per_pizza} slices to a pizza"
 
   // A phone may reload the page while the organizer is on the call.
-  live read_out = storage.slot("read out {order.id}", List<Text>())
+  live read_out = storage.slot("read out {order.id}", ReadOut {})
 
   fn set_read_out(name: Text, is_read: Bool) {
-    @read_out.change(names => {
-      names.retain(other => other != name)
-      if is_read { names.push(name) }
+    @read_out.change(it => {
+      it.names.retain(other => other != name)
+      if is_read { it.names.push(name) }
     })
   }
 
@@ -67,7 +73,7 @@ pub view Ticket(order: OrderPage) {
     }
     for line in @lines {
       <label>
-        <input type="checkbox" data-never-store="" checked={@read_out.value.has(line.name)} on.change={set_read_out(line.name, checked)}/>
+        <input type="checkbox" data-never-store="" checked={@read_out.value.names.has(line.name)} on.change={set_read_out(line.name, checked)}/>
         <strong>{line.wording()}</strong>
         <small>{line.boxes()}</small>
       </label>
