@@ -18,7 +18,10 @@ pub fn PizzaBox.is_whole(self) -> Bool { @left.topping == @right.topping }
 pub fn PizzaBox.spare(self) -> Int { @left.spare + @right.spare }
 
 pub spec fn PizzaBox.is_called(self, name: Str) -> Bool {
-  (left, right) = (@left.topping, @right.topping)
+  is_name_for(name, @left.topping, @right.topping)
+}
+
+pub spec fn is_name_for(name: Str, left: Str, right: Str) -> Bool {
   if left == right { name == "Whole {right}" } else { name == "Half {left}, half {right}" }
 }
 

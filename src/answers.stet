@@ -124,6 +124,16 @@ export mutation change_guest(
 
 export mutation remove(user: User, edit db: State, order_id: Text, seen: Seen<Eater>) {
   spec key = (order_id, seen.value.id)
+
+  // A member can take their own or their guest's answer out of an open order, as it was shown.
+  claim if (old db).open_menu(order_id) is not none
+      and (old db).answers.row(key)?.owner == user.id
+      and access.viewer(user) returns member
+      and access.eater(old db, member, order_id, key.1) is some(shown)
+      and seen.check_unchanged(shown) returns _ {
+    succeeds
+  }
+
   claim if succeeds {
     db.answers.row(key) is none and db.answers.differs_only_at((old db).answers, key)
   }

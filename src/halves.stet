@@ -164,7 +164,12 @@ fn most_wanted(demands: [Demand]) -> Text? {
 }
 
 // Hands out one half, and takes its slices off what's still wanted.
-fn serve(edit waiting: List<Want>, edit demands: List<Demand>, topping: Str, half_size: u8) -> Half {
+fn serve(
+  edit waiting: List<Want>,
+  edit demands: List<Demand>,
+  topping: Str,
+  half_size: u8,
+) -> Half {
   proved require are_counts_of(demands, waiting)
   claim are_counts_of(demands, waiting) and toppings_of(demands) == toppings_of(old demands)
   claim result.suits(old waiting, half_size) and are_same_people(waiting, old waiting)

@@ -18,8 +18,22 @@ export query setup_of(user: User, db: State, id: Text) -> Setup {
   Setup(access.open_order(db, access.organizer(user), id).details)
 }
 
+// That order is open, with the details from this form. No answer or other order has changed.
+spec fn has_only_set_details(db: State, before: State, id: Str, typed: Setup) -> Bool {
+  typed.details() returns details
+    and db.orders.row(id)?.details == details
+    and db.open_menu(id) is not none
+    and db.orders.differs_only_at(before.orders, id)
+    and identical(db.answers, before.answers)
+    and identical(db.closings, before.closings)
+}
+
 // Returns the new order's id.
 export mutation start(user: User, edit db: State, edit tx: Tx, typed: Setup) -> Text {
+  claim if succeeds and (old db).is_valid() {
+    not (old db).orders.has(result) and has_only_set_details(db, old db, result, typed)
+  }
+
   organizer = access.organizer(user)
   typed.check_date(tx.now)
   id = tx.new_id()
@@ -34,6 +48,12 @@ export mutation update(
   id: Text,
   change: Edit<Setup>,
 ) -> Setup {
+  claim if succeeds {
+    (old db).orders.row(id) is some(was)
+      and change.over(Setup(was.details)) returns given
+      and has_only_set_details(db, old db, id, given)
+  }
+
   organizer = access.organizer(user)
   order = access.open_order(db, organizer, id)
   typed = change.over(Setup(order.details))
@@ -71,6 +91,20 @@ fn check_everyone_can_eat(menu: Menu, eaters: [Eater]) {
 
 // Removes an open order, with its answers.
 export mutation cancel(user: User, edit db: State, seen: Seen<Summary>) {
+  spec order_id = seen.value.order_id
+  claim if succeeds {
+    not db.orders.has(order_id) and db.orders.differs_only_at((old db).orders, order_id)
+  }
+
+  claim every key: (Text, Text) {
+    if key.0 != order_id { identical(db.answers.row(key), (old db).answers.row(key)) }
+  }
+
+  // src/outsiders.stet relies on this.
+  claim if access.organizer(user) fails refusal {
+    fails calls.CallError(sent) and identical(sent, refusal)
+  }
+
   (organizer, id) = (access.organizer(user), seen.value.order_id)
   _ = access.open_order(db, organizer, id)
   seen.check_unchanged(orders.page(db, organizer, id).summary)

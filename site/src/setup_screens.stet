@@ -35,7 +35,15 @@ view NewOrderScreen() at "/new-order" in Shell {
     <SetupFields draft={edit @draft}/>
     <footer>
       <button class="primary">"Open it to the club"</button>
-      <button type="button" on.click={form.reset(); router.push("/")}>"Never mind"</button>
+      <button
+        type="button"
+        on.click={
+          form.reset()
+          router.push("/")
+        }
+      >
+        "Never mind"
+      </button>
     </footer>
   </form>
 }
@@ -59,7 +67,15 @@ view EditOrderScreen(id: Text) at "/orders/{id}/edit" in Shell {
     <SetupFields draft={edit @draft}/>
     <footer>
       <button class="primary">"Save"</button>
-      <button type="button" on.click={form.reset(); router.push("/orders/{id}")}>"Never mind"</button>
+      <button
+        type="button"
+        on.click={
+          form.reset()
+          router.push("/orders/{id}")
+        }
+      >
+        "Never mind"
+      </button>
     </footer>
   </form>
 }

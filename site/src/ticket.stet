@@ -21,6 +21,8 @@ fn lines_of(boxes: [PizzaBox]) -> List<Line> {
     line.box_numbers.size == boxes.count(box => box.is_called(line.name))
   }
 
+  // It's told the numbers that members will look for.
+  claim every line in result { line.box_numbers == numbers_of(boxes, line.name) }
   claim result.all_distinct(line => line.name)
   claim result.sum(line => line.box_numbers.size) == boxes.size
 
@@ -30,12 +32,17 @@ fn lines_of(boxes: [PizzaBox]) -> List<Line> {
       (numbers.get(name)?.size else 0) == boxes[..at].count(it => it.is_called(name))
     }
 
+    invariant every name: Text { (numbers.get(name) else []) == numbers_of(boxes[..at], name) }
     invariant numbers.values().sum(it => it.size) == at
 
     numbers.get_or_insert(box.name(), []).push("{box.number}")
   }
 
   numbers.map((name, box_numbers) => Line { name, box_numbers })
+}
+
+spec fn numbers_of(boxes: [PizzaBox], name: Str) -> [Text] {
+  boxes.filter(box => box.is_called(name)).map(box => "{box.number}")
 }
 
 // The names of the lines that have been ticked, which the browser keeps.
@@ -73,7 +80,12 @@ pub view Ticket(order: OrderPage) {
     }
     for line in @lines {
       <label>
-        <input type="checkbox" data-never-store="" checked={@read_out.value.names.has(line.name)} on.change={set_read_out(line.name, checked)}/>
+        <input
+          type="checkbox"
+          data-never-store=""
+          checked={@read_out.value.names.has(line.name)}
+          on.change={set_read_out(line.name, checked)}
+        />
         <strong>{line.wording()}</strong>
         <small>{line.boxes()}</small>
       </label>
