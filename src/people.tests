@@ -79,3 +79,21 @@ test "letting someone in twice doesn't take away their role" with scenarios {
     expect olga.send(Server.account.is_organizer())
   })
 }
+
+test "withdrawing an invitation ends its link, but can't remove someone who has accepted"
+    with scenarios, test_tabs {
+  play(() => {
+    ((olga, _), (ann, ann_id)) = (invited("olga", :organizer), invited("ann"))
+    since = checkpoint()
+    olga.send(Server.people.invite("bo", "bo@example.com", :member))
+    code = mailed_code("bo", since)
+    office = olga.open_tab("/people")
+    office.click("Change bo@example.com")
+    office.click("Withdraw invitation")
+    expect anonymous().send(Server.reset.set_password(code, "a-password")) fails _
+
+    expect olga.send(Server.people.withdraw(ann_id)) fails e and e.code == "in_use"
+    expect ann.send(Server.account.my_name()) == "ann"
+    expect olga.send(Server.people.list()).map(person => person.name) == ["Admin", "olga", "ann"]
+  })
+}
