@@ -1,13 +1,19 @@
 # Notes
 
 ## Open questions
+- **Should members see the pizzas before the order closes?** Here they do, so ticks aren't really
+  secret. By adding and removing guests, a member can work out the exact ticks of anyone who hasn't
+  ticked everything. The alternative is to show members the boxes only once the order has closed.
+- **How many guests may a member bring?** Here there's no limit, so one member can take all 200 places
+  and shut the rest out, and an organizer has to remove those guests one by one. The alternative is a
+  limit for each member.
+- **May two people have the same name?** Here they may, and a box lists them alike, apart from marking
+  your own. Someone can even call themselves "Spare". The alternative is to refuse a name that's in use.
 - **Can a closed order be reopened?** The brief says that no late change alters the pizzas, so here
   closing is final, even for an organizer. If the pizzeria has run out of something, start a new order.
 - **What is half of a pizza with an odd number of slices?** The app asks for an even number.
 - **Who is in the club?** The brief doesn't say. One server is one club. Anyone can make an account,
   and then waits for an organizer to let them in, so a stranger can't order at the club's expense.
-- **Should members see the pizzas before the order closes?** Here they do. The cost is that a member
-  who tries different answers can work out something of what others have ticked.
 
 ## Rules that always hold
 1. You get exactly as many slices as you asked for.
@@ -19,7 +25,7 @@
 7. Only an organizer starts, edits, calls off or closes an order.
 8. Nobody's answer is left without a topping that's on the menu.
 9. Only you and the organizers can read your list of ticks. Other members see what you're getting,
-   and may guess more from how the pizzas change.
+   and can work out more from how the pizzas change (the first question above).
 10. Someone who hasn't been let in sees no orders and can't answer one.
 
 | Who | May see | May do |
@@ -40,7 +46,8 @@
 - An order has up to 20 toppings and 200 people, a pizza up to 24 slices, and a person asks for 1 to 24.
 - An order's screen draws its first 60 boxes, and has a button for the rest.
 - An answer is saved with just its ticks that are on the menu at the time, and is refused if none are.
-- The form offers a member's last answer, but nothing is ordered until they send it.
+- The form offers a member's last answer, if it's to one of the 20 newest orders. Nothing is ordered
+  until they send it.
 - An organizer's unsent form, and the lines that they've ticked on a ticket, are kept in their browser.
   Slices and ticks that a member hasn't sent may be lost at a reload.
 - If the pizzas or the totals change while the organizer confirms, the order stays open and they're told.

@@ -16,23 +16,23 @@ The numbers are those of the rules in NOTES.md. "An order's reply" is what the s
 
 | Rule | What's proved | Where that stops |
 |-|-|-|
-| 1, 2. You get exactly the slices that you asked for, with toppings that you ticked | The boxes in an order's reply, open or closed, hold just what the saved answers ask for. So do the portions that the page works out from them. The ticket's lines count just those pizzas | That each person is shown under their own name is only tested |
+| 1, 2. You get exactly the slices that you asked for, with toppings that you ticked | The boxes in an order's reply, open or closed, hold just what the saved answers ask for. So do the portions that the page works out from them. The ticket's lines count just those pizzas, and give their box numbers | That each person is shown under their own name is only tested |
 | 3. Each half gets the topping that covers the most slices still wanted | That's true of an open order's reply, and of the pizzas that closing saves. No half has a spare slice while someone who'd eat it is waiting, and someone eats from every pizza | Ties, who is served first and which halves share a box are only tested, against a plain planner. The rule doesn't always need the fewest pizzas |
 | 4. Every slice is one person's or is shown as spare | Each half's taken and spare slices add up to half a pizza. The reply's totals and the list of spare portions agree with the boxes | The first screen's cards, which copy those totals, are only tested |
-| 5. A closed order never changes | No mutation changes its pizzas, menu or answers, and its reply has the saved pizzas | |
+| 5. A closed order never changes | No mutation changes its pizzas, menu or answers, and its reply has the saved pizzas. Those are the kinds of pizza, box by box, that the call to close it listed | That the page sends the list that the organizer saw is only tested |
 | 6. Nobody else chooses your slices | No mutation lets anyone but a member save an answer, or save one that isn't their own or their guest's. Only they or an organizer can remove it | It trusts that a guest's new id is never a member's |
-| 7. Only an organizer starts, edits, calls off or closes an order | No mutation lets anyone else | That an organizer can, and that the details are saved as typed, is only tested |
+| 7. Only an organizer starts, edits, calls off or closes an order | No mutation lets anyone else. Starting or editing an order changes no answer and no other order. Calling one off removes it, and leaves the other orders and their answers | That an organizer can is only tested. So are tidying their form into the details that are saved, and refusing to respell a ticked topping |
 | 8. Nobody's answer is left without a topping on the menu | No mutation leaves one so. Making an order's reply reaches none of this program's `panic` calls | That leaves out the store's own checks, and the overflow of a total |
-| 9. Only you and the organizers can read your ticks | Each list of ticks in the order's reply that a member gets is from an answer of theirs. Someone else's ticks never change whether or how their change to an order is refused | That other replies and refusals give nothing away is only tested. The pizzas do give hints |
+| 9. Only you and the organizers can read your ticks | Each list of ticks in the order's reply that a member gets is from an answer of theirs. Someone else's ticks never change whether or how their change to an order is refused | That other replies and refusals give nothing away is only tested. An open order's pizzas do give ticks away to a member who experiments, as NOTES.md says |
 | 10. Someone who hasn't been let in sees no orders and can't answer | Each call about orders refuses them, in the same words whatever is saved | That covers the calls that src/outsiders.stet lists, which are all of today's. A new call, and a visitor who isn't signed in, are only tested |
-| A valid answer is accepted | A member's answer to an open order, for themselves or a guest, is accepted if it ticks something on the menu, there's room, and their form isn't behind. It's saved with its slices and just its ticks that are on the menu, and no other answer changes | That a withdrawal is accepted is only tested |
+| A valid answer is accepted | A member's answer to an open order, for themselves or a guest, is accepted if it ticks something on the menu, there's room, and their form isn't behind. It's saved with its slices and just its ticks that are on the menu, and no other answer changes. They can withdraw it while the order is open, if their screen isn't behind | That an organizer's removal of someone else's is accepted is only tested |
 
 The proofs of an order's reply rest on the saved rows being valid: each answer fits its menu, and each closed order's pizzas serve its answers. Every mutation is proved to keep them so. Rows that another release saved are checked as the server starts, and it won't start on bad ones. Rules 5 to 8, and the slices in an order that's closing, are also checked at run time on each change. That only an organizer sets someone else's name is checked in that way, and isn't proved.
 
 The proofs trust Stet's store and forms, and that sign-in finds the right person. Accounts are only tested. So is all that the page draws: tests read back its totals, lists, pictures and ticket.
 
     stet prove --thorough
-    stet test --thorough --scripts    # The scripts need Python 3 and Chromium.
+    stet test --thorough --scripts    # This needs Python 3 and Chromium.
 
 ## Finding your way
 
