@@ -1,19 +1,9 @@
 # Notes
 
 ## Open questions
-- **Should members see the pizzas before the order closes?** Here they do, so ticks aren't really
-  secret. By adding and removing guests, a member can work out the exact ticks of anyone who hasn't
-  ticked everything. The alternative is to show members the boxes only once the order has closed.
-- **How many guests may a member bring?** Here there's no limit, so one member can take all 200 places
-  and shut the rest out, and an organizer has to remove those guests one by one. The alternative is a
-  limit for each member.
-- **May two people have the same name?** Here they may, and a box lists them alike, apart from marking
-  your own. Someone can even call themselves "Spare". The alternative is to refuse a name that's in use.
-- **Can a closed order be reopened?** The brief says that no late change alters the pizzas, so here
-  closing is final, even for an organizer. If the pizzeria has run out of something, start a new order.
-- **What is half of a pizza with an odd number of slices?** The app asks for an even number.
-- **Who is in the club?** The brief doesn't say. One server is one club. Anyone can make an account,
-  and then waits for an organizer to let them in, so a stranger can't order at the club's expense.
+- **May a typed payment be over 99,999.99?** The ticket allows "any amount above zero", and also refuses
+  an amount of 100000. Here every typed amount stops at 99,999.99. One tap still records all that's
+  owed or due, even if that's more, as it can be when one member has the whole bill.
 
 ## Rules that always hold
 1. You get exactly as many slices as you asked for.
@@ -24,31 +14,41 @@
 6. Nobody else can choose your slices or tick a topping for you.
 7. Only an organizer starts, edits, calls off or closes an order.
 8. Nobody's answer is left without a topping that's on the menu.
-9. Only you and the organizers can read your list of ticks. Other members see what you're getting,
-   and can work out more from how the pizzas change (the first question above).
-10. Someone who hasn't been let in sees no orders and can't answer one.
+9. Your list of ticks is only sent to you and the organizers, but ticks aren't secret, and nothing may
+   promise that they are. Members see the pizzas before closing, and can work ticks out from them.
+10. Someone who hasn't been let in sees no orders or bills, and can't answer an order.
+11. A bill's shares add up to it exactly, and each is less than a cent from its exact value.
+12. A share changes only when the bill does, and correcting the bill keeps every entry.
+13. What you owe is always your share, less your payments, plus your refunds.
+14. Only an organizer changes a bill or an entry, and that never changes the pizzas or who eats what.
+15. Only you and the organizers can see what you've paid or still owe.
 
 | Who | May see | May do |
 |-|-|-|
 | A visitor | The sign-in form | Make an account, sign in, reset a password |
 | Someone waiting | Their own name | Change their name or password |
-| A member | Every order, its pizzas and who eats what | Answer an open order for themselves and their guests, and change or withdraw those answers |
-| An organizer | Also everyone's ticks and email addresses, and who hasn't answered | Also start, edit, call off and close any order, remove any answer from an open one, and invite, let in or disable members |
+| A member | Every order, its pizzas, who eats what and its bill, and their own share and entries | Answer an open order for themselves and their guests, and change or withdraw those answers |
+| An organizer | Also everyone's ticks, email addresses, shares and entries, and who hasn't answered | Also start, edit, call off and close any order, remove any answer from an open one, enter and correct a bill, record and remove entries, and invite, let in or disable members |
 | An admin | The same | Also give out roles, and demote or disable organizers and other admins |
 
 ## Other rules
+- One server is one club. Anyone can make an account, and then waits for an organizer to let them in.
+- Closing is final, even for an organizer.
+- A pizza has an even number of slices.
+- Names may repeat.
 - Of toppings that cover equally many slices, the one that's first on the menu is chosen.
 - A half has no spare slice while anyone who'd eat its topping is still waiting.
 - A half's slices go first to the people who ticked the fewest of the menu's toppings.
 - Halves with the same topping are boxed as whole pizzas, and the rest as half-and-half. If one half
   is left alone, it's ordered as a whole pizza, and the other half is spare.
 - A member can answer for guests, who need no account. The guest's slices are theirs to change.
+  There's no limit on one member's guests, apart from the order's own.
 - An order has up to 20 toppings and 200 people, a pizza up to 24 slices, and a person asks for 1 to 24.
 - An order's screen draws its first 60 boxes, and has a button for the rest.
 - An answer is saved with just its ticks that are on the menu at the time, and is refused if none are.
 - The form offers a member's last answer, if it's to one of the 20 newest orders. Nothing is ordered
   until they send it.
-- An organizer's unsent form, and the lines that they've ticked on a ticket, are kept in their browser.
+- An organizer's unsent form for an order, and the lines that they've ticked on a ticket, are kept in their browser.
   Slices and ticks that a member hasn't sent may be lost at a reload.
 - If the pizzas or the totals change while the organizer confirms, the order stays open and they're told.
 - An order with no answers can't be closed, and the pizzeria's ticket only appears once it is closed.
@@ -59,3 +59,26 @@
 - Calling off an open order deletes it and its answers. A closed order is kept for good.
 - People can change their own name, and every order then shows the new one, even a closed one.
 - Disabling someone leaves their answers in place. An organizer can take those out of an open order.
+
+### Bills
+- Any closed order can have a bill, and no open one. It has an amount for the pizzas, one for extras, and
+  an optional line of up to 200 characters on how to pay. It can be corrected, but not removed.
+- An amount is from 0.00 to 99,999.99, and is shown with two decimals and no currency sign. A third
+  decimal is refused.
+- The pizzas are split by slices asked for, and the extras equally per person eating, guests included.
+  A member's share covers them and their guests, even if only their guests eat.
+- Each whole share is rounded down to a cent. The cents left over go one each to the members who had
+  the largest fraction dropped, and in a tie to the older account. An invited member's account is as
+  old as their invitation.
+- An entry is a payment or a refund, for a member who has a share. It shows its amount, who recorded it
+  and when. A payment is any amount above zero, even from someone who is settled. A refund is at most
+  what's due. An organizer can record their own.
+- An organizer can remove any entry, after confirming. The member's other entries stay.
+- Recording for a member is refused if their share or entries have changed since the organizer's screen
+  showed them, even if they've been changed back.
+- A member sees the bill, their share with its slices and people, their entries, and whether they owe,
+  get money back or are settled. Without a share, they see just the bill.
+- An organizer also sees each member with a share, unsettled first and then by name, with their email
+  address, and the totals still to collect and to hand back. A disabled member can still be settled.
+- The first screen lists every order on which you're unsettled, newest first, however old. An organizer
+  also gets every order on which anyone is, with its two totals. Orders aren't offset against each other.
