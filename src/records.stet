@@ -1,6 +1,7 @@
 // The rows that the server saves. A form shows the message that follows each `where`.
 import time
 import ../share/menu { Choice, Menu }
+import ../share/money { Amount }
 import ./pizzas { Pizza }
 
 pub type Name = Text
@@ -21,3 +22,8 @@ pub data Answer { choice: Choice, guest_name: Name? = none }
 
 // The pizzas are saved as an order closes, so that not even a new way of planning can alter them.
 pub data Closing { organizer_id: Text, at: Moment, pizzas: List<Pizza> }
+
+pub type HowToPay = Text where it.char_count() <= 200, "Keep this to 200 characters."
+
+// `extras` is for delivery and the tip.
+pub data Bill { pizzas: Amount, extras: Amount, how_to_pay: HowToPay = "" }

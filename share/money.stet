@@ -1,0 +1,5 @@
+// Amounts of money, which have no currency. A form shows the message that follows each `where`.
+
+pub type Money = Decimal(2)
+
+pub type Amount = Money where 0 <= it <= 99_999.99, "Enter an amount from 0.00 to 99,999.99."

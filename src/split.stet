@@ -1,0 +1,47 @@
+// Splitting a bill into shares.
+part proofs/split
+
+import ../share/money { Money }
+import ./records { Bill }
+
+// A member and their guests, as far as they eat.
+pub data Party { member_id: Text, slices: Int, people: Int } where slices >= 1 and people >= 1
+
+// Gives each party's share. In a tie for a leftover cent, the earlier party pays it.
+pub fn shares(bill: Bill, parties: [Party]) -> List<Money> {
+  require not parties.is_empty()
+  claim result.size == parties.size
+  claim result.sum(share => share.units) == bill.pizzas.units + bill.extras.units
+  claim every i, party in parties { is_within_a_cent(result[i], party, bill, parties) }
+
+  // Nobody is paid to eat.
+  claim every share in result { share >= 0 }
+
+  total = Money(bill.pizzas) + bill.extras
+  if total == 0 { return List.filled(parties.size, Money(0)) }
+
+  // A weight is the party's exact share in cents, times `slices * people` to make it whole. So the
+  // pizzas and the extras are rounded together, and only once.
+  (slices, people) = (parties.sum(it => it.slices), parties.sum(it => it.people))
+  (per_slice, per_person) = (bill.pizzas.units * people, bill.extras.units * slices)
+  weights = parties.map(it => per_slice * it.slices + per_person * it.people)
+  proof weights_add_up(parties, per_slice, per_person)
+  prove weights.sum() == total.units * (slices * people)
+
+  amounts = total.split_by_weights(weights) else panic("someone has a share of the total")
+  prove every i, weight in weights {
+    (amounts[i].units * (slices * people) - weight).abs() < slices * people
+  } by {
+    total_cancels(total.units, amounts[i].units, slices * people, weight)
+  }
+
+  amounts
+}
+
+// The exact share is pizzas × their slices ÷ all slices + extras × their people ÷ all people. Both
+// sides are multiplied by the two divisors, so that nothing is rounded.
+pub spec fn is_within_a_cent(share: Money, party: Party, bill: Bill, parties: [Party]) -> Bool {
+  (slices, people) = (parties.sum(it => it.slices), parties.sum(it => it.people))
+  exact = bill.pizzas.units * party.slices * people + bill.extras.units * party.people * slices
+  (share.units * (slices * people) - exact).abs() < slices * people
+}
