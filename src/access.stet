@@ -9,7 +9,7 @@ import ../share/menu { Choice }
 import ./account
 import ./halves { Want, can_be_served, has_each_once, slices_wanted }
 import ./pizzas { Pizza }
-import ./records { Answer, Closing, Order }
+import ./records { Answer, Bill, Closing, Order, Share }
 import ./roles { Role }
 import ./state { State }
 
@@ -198,4 +198,29 @@ fn wants_in(db: State, order_id: Str) -> List<Want> {
     Choice { slices, toppings } = answer.choice
     Want { eater_id: key.1, slices: u8(slices), toppings: toppings.map(name => Text(name)) }
   })
+}
+
+// ## Bills
+// Every member may read every bill. A share is only for its member and the organizers.
+
+pub fn bill(db: State, _viewer: Viewer, order_id: Str) -> Bill? { db.bills.get(order_id) }
+
+pub fn share(db: State, viewer: Viewer, order_id: Str, member_id: Str) -> Share? {
+  claim if member_id == viewer.id or viewer.is_organizer {
+    result == db.share(order_id, member_id)
+  } else {
+    result is none
+  }
+
+  if member_id != viewer.id and not viewer.is_organizer { return none }
+  stored = try db.shares.get((order_id, member_id))
+  stored.read(private_rows.read_as(member_id))
+}
+
+// For each of the order's answers, the id of the member who gave it, and its slices.
+pub fn slices_by_member(db: State, viewer: Viewer, order_id: Str) -> List<(Text, Int)> {
+  db.answers.all()
+    .under(order_id)
+    .to_list()
+    .map(((key, stored)) => (stored.owner, show_answer(db, viewer, key.1, stored).slices))
 }

@@ -5,8 +5,8 @@ import server/scenarios { TestClient, anonymous }
 import server/two_worlds
 import ./account { joined, signed_in }
 import ./club {
-  ask, bring, give_seconds, call_off, close_order, eater_named, first_choice, member, set_toppings,
-  start_order,
+  ask, bring, give_seconds, call_off, close_order, eater_named, first_choice, member, set_bill,
+  set_toppings, start_order,
 }
 import ./main { play }
 import ./people { invited }
@@ -25,6 +25,7 @@ test "each route keeps users apart" with scenarios {
     :shared("/_calls/orders/*"),
     :shared("/_calls/overview/list"),
     :shared_input("/_calls/answers/*", "order_id"),
+    :shared_input("/_calls/bills/one", "order_id"),
     :shared_input("/_calls/answers/change_guest", "name"),  // Two guests may have the same name.
   ])
 }
@@ -128,6 +129,7 @@ fn set_up_users(name: Str) -> Customer {
   (closed_id, order_id) = (start_order(clerk), start_order(clerk))
   ask(user, closed_id, 1, ["Ham"])
   close_order(clerk, closed_id)
+  set_bill(clerk, closed_id, 9.00, 1.00)
   call_off(clerk, start_order(clerk))
   set_toppings(clerk, order_id, ["Cheese", "Ham"])
   ask(leaver, order_id, 2, ["Ham"])
@@ -135,7 +137,9 @@ fn set_up_users(name: Str) -> Customer {
   Customer {
     people: [user],
     staff: [copy admin, copy clerk],  // They may see every user's data.
-    staff_only: ["/_calls/people/*", "/_calls/organizing/*", "/_calls/closing/*"],
+    staff_only: [
+      "/_calls/people/*", "/_calls/organizing/*", "/_calls/closing/*", "/_calls/bills/set",
+    ],
     refused: [
       (signed_out, "/_calls/account/my_name"),
       (newcomer, only_for_members),

@@ -2,6 +2,7 @@
 import calls { Edit, ExportCall, Seen }
 import server/scenarios { TestClient }
 import ../share/menu { Choice, Topping }
+import ../share/money { Amount, Money }
 import ./access { Eater }
 import ./people { invited }
 import ./setup { Setup }
@@ -10,6 +11,8 @@ import ./organizing
 import ./answers { Guest }
 import ./orders
 import ./closing
+import ./bills { Statement }
+import ./records { Bill }
 
 pub fn member(name: Str) -> TestClient { invited(name).0 }
 pub fn organizer(name: Str = "Olga") -> TestClient { invited(name, :organizer).0 }
@@ -75,3 +78,36 @@ pub fn busy_night() -> Night {
 }
 
 pub fn Night.path(self) -> Text { "/orders/{@id}" }
+
+// Enters or corrects a bill.
+pub fn set_bill(by: TestClient, id: Str, pizzas: Amount, extras: Amount, how_to_pay: Str = "") {
+  was = by.send(Server.bills.one(id)).bill
+  _ = by.send(Server.bills.set(id, Edit<Bill?>.of(was, Bill { pizzas, extras, how_to_pay })))
+}
+
+// The same night, closed and with a bill. Ann's share is 17.00, Bo's 11.00 and Cy's 8.00.
+pub fn billed_night() -> Night {
+  night = busy_night()
+  close_order(night.olga, night.id)
+  set_bill(night.olga, night.id, 30.00, 6.00)
+  night
+}
+
+// Another order of the same people's, with guests. Their shares are 15.50, 4.00 and 6.50.
+pub fn Night.again_with_guests(self) -> Night {
+  id = start_order(@olga)
+  ask(@ann, id, 3, ["Ham"])
+  bring(@ann, id, "Dee", 2, ["Ham"])
+  bring(@bo, id, "Eve", 1, ["Olive"])
+  ask(@cy, id, 2, ["Olive"])
+  close_order(@olga, id)
+  set_bill(@olga, id, 20.00, 6.00)
+  Night { ..self, id }
+}
+
+// What Ann, Bo and Cy are each told of their own.
+pub fn Night.statements(self) -> List<Statement> {
+  [@ann, @bo, @cy].map(who => who.send(Server.bills.one(@id)).mine else panic("they have a share"))
+}
+
+pub fn Night.shares(self) -> List<Money> { @statements().map(it => it.share) }

@@ -18,9 +18,10 @@ import ./people
 import ./routes
 import ./state { database }
 
-// Only these can look inside a saved answer.
+// Only these can look inside a saved answer or share.
 claim never uses private_rows.read_as except [
   access.pizzas_of,
+  access.share,
   access.show_answer,
   state.State.invariants,
   state.State.rules,

@@ -7,11 +7,12 @@ import server/private_rows { Private }
 import ../share/menu { Choice, Ticks }
 import ./access { Eater }
 import ./answers { Guest }
+import ./bills
 import ./closing
 import ./orders { Summary }
 import ./organizing
 import ./overview
-import ./records { Answer }
+import ./records { Answer, Bill }
 import ./roles { Role }
 import ./setup { Setup }
 import ./state { State }
@@ -30,6 +31,8 @@ pub type Call =
   | update(id: Text, change: Edit<Setup>)
   | cancel(seen: Seen<Summary>)
   | close(seen: Seen<Summary>)
+  | bill(order_id: Text)
+  | set_bill(order_id: Text, change: Edit<Bill?>)
 
 fn make(call: Call, user: User, edit db: State, edit tx: Tx) {
   match call {
@@ -46,6 +49,8 @@ fn make(call: Call, user: User, edit db: State, edit tx: Tx) {
     :update(id, change) => _ = organizing.update(user, edit db, edit tx, id, change)
     :cancel(seen) => organizing.cancel(user, edit db, seen)
     :close(seen) => closing.close(user, edit db, edit tx, seen)
+    :bill(order_id) => _ = bills.one(user, db, order_id)
+    :set_bill(order_id, change) => _ = bills.set(user, edit db, edit tx, order_id, change)
   }
 }
 

@@ -1,7 +1,8 @@
 // The rows that the server saves. A form shows the message that follows each `where`.
+import json { Json }
 import time
 import ../share/menu { Choice, Menu }
-import ../share/money { Amount }
+import ../share/money { Amount, Money }
 import ./pizzas { Pizza }
 
 pub type Name = Text
@@ -25,5 +26,10 @@ pub data Closing { organizer_id: Text, at: Moment, pizzas: List<Pizza> }
 
 pub type HowToPay = Text where it.char_count() <= 200, "Keep this to 200 characters."
 
-// `extras` is for delivery and the tip.
+// An organizer types all of this, and every member may read it. `extras` is delivery and the tip.
 pub data Bill { pizzas: Amount, extras: Amount, how_to_pay: HowToPay = "" }
+
+pub Bill is Json
+
+// A member's part of a bill, with the slices and the people that it covers.
+pub data Share { slices: Int, people: Int, amount: Money }

@@ -4,6 +4,7 @@ import server/http
 import ./account
 import ./account_mail
 import ./answers
+import ./bills
 import ./closing
 import ./orders
 import ./organizing
@@ -23,6 +24,7 @@ pub fn config() -> http.Config {
 pub fn add(edit router: backend.Router) {
   account.add_routes(edit router)
   answers.add_routes(edit router)
+  bills.add_routes(edit router)
   closing.add_routes(edit router)
   orders.add_routes(edit router)
   organizing.add_routes(edit router)

@@ -7,6 +7,28 @@ import ./records { Bill }
 // A member and their guests, as far as they eat.
 pub data Party { member_id: Text, slices: Int, people: Int } where slices >= 1 and people >= 1
 
+// Groups the answers, each of which is a member's id and some slices. `oldest_first` has the id of
+// every account, and the parties come in that order.
+pub fn into_parties(answers: [(Text, Int)], oldest_first: [Text]) -> List<Party> {
+  var by_member = Map<Text, Party>()
+  for (member_id, slices) in answers {
+    so_far = by_member.get(member_id)
+    party = Party {
+      member_id,
+      slices: (so_far?.slices else 0) + slices,
+      people: (so_far?.people else 0) + 1,
+    }
+
+    by_member[member_id] = party
+  }
+
+  var places = Map<Text, Int>()
+  for place, id in oldest_first { places[id] = place }
+  by_member.values().sorted_by(
+    party => Int(places.get(party.member_id) else panic("whoever answered has an account"))
+  )
+}
+
 // Gives each party's share. In a tie for a leftover cent, the earlier party pays it.
 pub fn shares(bill: Bill, parties: [Party]) -> List<Money> {
   require not parties.is_empty()

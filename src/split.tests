@@ -16,6 +16,11 @@ expect split_among(99_999.99, 99_999.99, [(4800, 200)]) == [199_999.98]
 // Rounding the pizzas and the extras apart would charge the first party both cents.
 expect split_among(0.01, 0.01, [(1, 1), (1, 1)]) == [0.01, 0.01]
 
+expect into_parties([("ann", 3), ("bo", 1), ("ann", 2)], ["cy", "bo", "ann"]) == [
+  Party { member_id: "bo", slices: 1, people: 1 },
+  Party { member_id: "ann", slices: 5, people: 2 },
+]
+
 // The ticket's rule, a cent at a time.
 fn plain_shares(pizzas: Amount, extras: Amount, appetites: [(Int, Int)]) -> List<Money> {
   (all_slices, all_people) = (appetites.sum(it => it.0), appetites.sum(it => it.1))

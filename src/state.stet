@@ -8,7 +8,7 @@ import ../share/menu { Choice, Menu }
 import ./audit
 import ./halves { Half }
 import ./pizzas { Pizza }
-import ./records { Answer, Closing, Name, Order }
+import ./records { Answer, Bill, Closing, Name, Order, Share }
 import ./roles { Role }
 
 pub type State {
@@ -22,6 +22,11 @@ pub type State {
 
   // By order id. An order is open until it has a row here.
   pub closings: store.Table<Text, Closing> = store.Table(),
+  pub bills: store.Table<Text, Bill> = store.Table(),  // by order id
+
+  // By order id and member id. They're saved with the bill, so that not even a new way of splitting
+  // can alter them.
+  pub shares: store.Table<(Text, Text), Private<Share>> = store.Table(),
 }
 
 pub State is store.Tables
@@ -48,7 +53,7 @@ pub State is saved_state.Stored {
   // nothing is saved.
   fn rules(before: State, after: State, edit tx: Tx) {
     // A new table won't compile until it's listed here, as a reminder to give it rules.
-    State { names: _, orders: _, answers: _, closings: _ } = after
+    State { names: _, orders: _, answers: _, closings: _, bills: _, shares: _ } = after
 
     tx.guard_rule(
       "only an organizer can set someone else's name",
@@ -69,6 +74,22 @@ pub State is saved_state.Stored {
 
     kept_closed = tx.keeps_rule("a closed order never changes", leaves_closed_orders(before, after))
     proved require kept_closed
+
+    kept_bills = tx.keeps_rule(
+      "only an organizer changes a bill or a share",
+      may_change_bills(before, after, tx),
+    )
+    proved require kept_bills
+
+    kept_shares =
+      tx.keeps_rule("a share changes only when the bill does", leaves_shares(before, after))
+    proved require kept_shares
+
+    kept_open = tx.keeps_rule(
+      "an open order has no bill",
+      after.bills.all_changes(before.bills, (id, _, _) => after.closings.has(id)),
+    )
+    proved require kept_open
 
     tx.guard_rule("every answer has a topping that's on the menu", leaves_nobody_out(before, after))
     tx.guard_rule(
@@ -93,6 +114,7 @@ pub State is saved_state.Stored {
         (id, _, order) => order is not none or answers.count_under(id) == 0,
       )
     checks.guard_rule("every answer belongs to an order", has_order)
+    checks.guard_rule("the shares add up to the bill", shares_add_up(before, after))
 
     // `rules` covers this release's changes. A start, where `before` is empty, may find any rows.
     starts_valid = before.orders.size() > 0 or after.has_valid_rows()
@@ -141,6 +163,30 @@ fn closes_in_full(before: State, after: State) -> Bool {
   after.closings.all_changes(before.closings, (id, _, _) => after.passes_audit(id))
 }
 
+fn may_change_bills(before: State, after: State, tx: Tx) -> Bool {
+  after.bills.all_changes(before.bills, (_, _, _) => is_by(tx, :organizer))
+    and after.shares.all_changes(before.shares, (_, _, _) => is_by(tx, :organizer))
+}
+
+fn leaves_shares(before: State, after: State) -> Bool {
+  after.shares.all_changes(before.shares, (key, old_row, new_row) => {
+    stored = new_row else return false
+    (old_bill, bill) = (before.bills.get(key.0), after.bills.get(key.0))
+    is_new_bill = old_bill?.pizzas != bill?.pizzas or old_bill?.extras != bill?.extras
+    is_same = old_row is some(was) and opened(was).amount == opened(stored).amount
+    stored.owner == key.1 and (is_new_bill or is_same)
+  })
+}
+
+// A share can't change without its bill, so this only adds up those of a bill that has changed.
+fn shares_add_up(before: State, after: State) -> Bool {
+  after.bills.all_changes(before.bills, (id, _, new_bill) => {
+    bill = new_bill else return after.shares.count_under(id) == 0
+    after.shares.all().under(id).values().sum(stored => opened(stored).amount.units)
+      == bill.pizzas.units + bill.extras.units
+  })
+}
+
 fn State.passes_audit(self, order_id: Str) -> Bool {
   claim result
     == if @closings.row(order_id) is some(saved) {
@@ -174,7 +220,7 @@ fn State.choices(self, order_id: Str) -> Map<Text, Choice> {
 }
 
 // The claim in main.stet keeps this for the rules and invariants.
-fn opened(stored: Private<Answer>) -> Answer {
+fn opened<T: Copy + Owned>(stored: Private<T>) -> T {
   stored.read(private_rows.read_as(stored.owner)) else panic("its owner can read it")
 }
 
@@ -184,6 +230,12 @@ fn opened(stored: Private<Answer>) -> Answer {
 pub spec fn State.answer(self, order_id: Str, eater_id: Str) -> Answer? {
   stored = try @answers.row((order_id, eater_id))
   stored.read(private_rows.read_as(stored.owner))
+}
+
+// A saved share, in the same way.
+pub spec fn State.share(self, order_id: Str, member_id: Str) -> Share? {
+  stored = try @shares.row((order_id, member_id))
+  stored.read(private_rows.read_as(member_id))
 }
 
 pub spec fn State.slices_asked(self, order_id: Str, eater_id: Str) -> Int {

@@ -2,6 +2,7 @@
 // rule were weakened or removed.
 import time
 import ../share/menu { Menu, Topping }
+import ../share/money { Amount, Money }
 import ./halves { Half }
 import ./pizzas { Pizza }
 import ./records { Details }
@@ -47,7 +48,10 @@ table role_of(user_id: Str) -> Role {
 }
 
 fn is_allowed(user_id: Str, make_edit: fn(edit State)) -> Bool {
-  before = sample_state()
+  is_allowed_on(sample_state(), user_id, make_edit)
+}
+
+fn is_allowed_on(before: State, user_id: Str, make_edit: fn(edit State)) -> Bool {
   var after = copy before
   var tx = saved_state.fake_tx(user_id, Moment.epoch(), role_of(user_id).rank())
   make_edit(edit after)
@@ -133,6 +137,51 @@ test "a half can't hold more slices than it has" {
 test "every answer belongs to an order" {
   expect not is_allowed("ann", db => db.answers.put(("missing", "ann"), answer_by("ann")))
   expect not is_allowed("olga", db => db.orders.remove("open"))
+}
+
+fn put_share(edit db: State, order_id: Str, member_id: Str, amount: Money) {
+  db.shares.put((order_id, member_id), Private(member_id, Share { slices: 2, people: 1, amount }))
+}
+
+fn charge_ann(edit db: State, order_id: Str, pizzas: Amount, share: Money) {
+  db.bills.put(order_id, Bill { pizzas, extras: 1.00 })
+  put_share(edit db, order_id, "ann", share)
+}
+
+// Ann's share of the closed order is its whole bill, which is 10.00.
+fn billed_state() -> State {
+  var sample = sample_state()
+  charge_ann(edit sample, "closed", 9.00, 10.00)
+  sample
+}
+
+test "only an organizer changes a bill or a share" {
+  (user_id, may) = each(("olga", true), ("ann", false))
+  expect is_allowed(user_id, db => charge_ann(edit db, "closed", 9.00, 10.00)) == may
+  expect may == is_allowed_on(billed_state(), user_id, db => {
+    db.bills.put("closed", Bill { pizzas: 9.00, extras: 1.00, how_to_pay: "To Ann" })
+  })
+}
+
+test "an open order has no bill" {
+  expect not is_allowed("olga", db => charge_ann(edit db, each("open", "missing"), 9.00, 10.00))
+}
+
+test "the shares add up to the bill" {
+  expect not is_allowed("olga", db => charge_ann(edit db, "closed", 9.00, each(9.99, 10.01)))
+  expect not is_allowed("olga", db => db.bills.put("closed", Bill { pizzas: 9.00, extras: 0.00 }))
+  expect not is_allowed_on(billed_state(), "olga", db => db.bills.remove("closed"))
+}
+
+test "a share changes only when the bill does" {
+  billed = billed_state()
+  expect is_allowed_on(billed, "olga", db => charge_ann(edit db, "closed", 4.00, 5.00))
+  expect not is_allowed_on(billed, "olga", db => db.shares.remove(("closed", "ann")))
+  expect not is_allowed_on(billed, "olga", db => {
+    db.bills.put("closed", Bill { pizzas: 9.00, extras: 1.00, how_to_pay: each("", "Cash") })
+    put_share(edit db, "closed", "ann", 4.00)
+    put_share(edit db, "closed", "bo", 6.00)
+  })
 }
 
 fn can_start_after(make_edit: fn(edit State)) -> Bool {
