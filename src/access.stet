@@ -224,3 +224,11 @@ pub fn slices_by_member(db: State, viewer: Viewer, order_id: Str) -> List<(Text,
     .to_list()
     .map(((key, stored)) => (stored.owner, show_answer(db, viewer, key.1, stored).slices))
 }
+
+// The order's shares that the viewer may read, each with its member's id.
+pub fn shares(db: State, viewer: Viewer, order_id: Str) -> List<(Text, Share)> {
+  db.shares.all()
+    .under(order_id)
+    .keys()
+    .filter_map(key => share(db, viewer, order_id, key.1).map(found => (key.1, found)))
+}

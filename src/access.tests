@@ -5,8 +5,8 @@ import server/scenarios { TestClient, anonymous }
 import server/two_worlds
 import ./account { joined, signed_in }
 import ./club {
-  ask, bring, give_seconds, call_off, close_order, eater_named, first_choice, member, set_bill,
-  set_toppings, start_order,
+  ask, billed_night, bring, give_seconds, call_off, close_order, eater_named, first_choice, member,
+  payer_named, set_bill, set_toppings, start_order,
 }
 import ./main { play }
 import ./people { invited }
@@ -14,6 +14,7 @@ import ./setup { Setup }
 import ./state { game_night }
 import ./answers
 import ./organizing
+import ./payments
 
 // This fails if someone can use what their role doesn't allow. It finds each export by itself. The
 // club's orders are meant for all of its members, so those are listed as shared.
@@ -109,6 +110,23 @@ test "someone who hasn't been let in can't tell that anyone has answered" with s
   })
 }
 
+test "a member can't tell whether someone else has paid" with scenarios {
+  set_time_limit(5m)
+  two_worlds.run(play, worlds => {
+    night = billed_night()
+    answer_with_a_guest(night.ann, start_order(night.olga))
+    settling = Server.payments.settle(night.seen("Bo"))
+    _ = worlds.secretly(
+      owner: night.olga,
+      outsiders: [copy night.ann, joined("Mal"), anonymous()],
+      () => night.olga.post_call(settling),
+    )
+
+    // Her own entry mustn't give away how many came before it.
+    night.record("Ann", :payment, 5.00)
+  })
+}
+
 // List what a lower role may use after `except`, so that a route that's added later is refused too.
 const only_for_admins = """
   /_calls/people/* except /_calls/people/list /_calls/people/invite /_calls/people/withdraw
@@ -129,16 +147,19 @@ fn set_up_users(name: Str) -> Customer {
   (closed_id, order_id) = (start_order(clerk), start_order(clerk))
   ask(user, closed_id, 1, ["Ham"])
   close_order(clerk, closed_id)
-  set_bill(clerk, closed_id, 9.00, 1.00)
   call_off(clerk, start_order(clerk))
   set_toppings(clerk, order_id, ["Cheese", "Ham"])
   ask(leaver, order_id, 2, ["Ham"])
   answer_with_a_guest(user, order_id, "guest-{name}")
+  set_bill(clerk, closed_id, 9.00, 1.00)
+  clerk.send(Server.payments.settle(Seen.of(payer_named(clerk, closed_id, name).standing)))
+  set_bill(clerk, closed_id, 1.00, 1.00)  // so that there's something to refund
   Customer {
     people: [user],
     staff: [copy admin, copy clerk],  // They may see every user's data.
     staff_only: [
       "/_calls/people/*", "/_calls/organizing/*", "/_calls/closing/*", "/_calls/bills/set",
+      "/_calls/payments/*",
     ],
     refused: [
       (signed_out, "/_calls/account/my_name"),

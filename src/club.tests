@@ -2,7 +2,7 @@
 import calls { Edit, ExportCall, Seen }
 import server/scenarios { TestClient }
 import ../share/menu { Choice, Topping }
-import ../share/money { Amount, Money }
+import ../share/money { Amount, Cash, EntryKind, Money }
 import ./access { Eater }
 import ./people { invited }
 import ./setup { Setup }
@@ -12,6 +12,7 @@ import ./answers { Guest }
 import ./orders
 import ./closing
 import ./bills { Statement }
+import ./payments { Payer, Standing }
 import ./records { Bill }
 
 pub fn member(name: Str) -> TestClient { invited(name).0 }
@@ -111,3 +112,26 @@ pub fn Night.statements(self) -> List<Statement> {
 }
 
 pub fn Night.shares(self) -> List<Money> { @statements().map(it => it.share) }
+pub fn Night.owed(self) -> List<Money> { @statements().map(it => it.owed) }
+
+// Someone's row, as an organizer's screen has it now.
+pub fn payer_named(by: TestClient, id: Str, name: Str) -> Payer {
+  payers = by.send(Server.payments.list(id)).payers
+  payers.first_where(payer => payer.name == name) else panic("{name} has no share")
+}
+
+pub fn Night.seen(self, name: Str) -> Seen<Standing> {
+  Seen.of(payer_named(@olga, @id, name).standing)
+}
+
+pub fn Night.settle(self, name: Str) { @olga.send(Server.payments.settle(@seen(name))) }
+
+pub fn Night.record(self, name: Str, kind: EntryKind, amount: Cash) {
+  @olga.send(Server.payments.record(@seen(name), kind, amount))
+}
+
+// The call that removes someone's first entry.
+pub fn removal(by: TestClient, id: Str, name: Str) -> ExportCall<()> {
+  payer = payer_named(by, id, name)
+  Server.payments.remove(id, payer.id, payer.statement.entries[0].number)
+}

@@ -5,6 +5,7 @@ import error
 import server/backend { Tx, User }
 import server/private_rows { Private }
 import ../share/menu { Choice, Ticks }
+import ../share/money { Cash, EntryKind }
 import ./access { Eater }
 import ./answers { Guest }
 import ./bills
@@ -12,6 +13,7 @@ import ./closing
 import ./orders { Summary }
 import ./organizing
 import ./overview
+import ./payments { Standing }
 import ./records { Answer, Bill }
 import ./roles { Role }
 import ./setup { Setup }
@@ -33,6 +35,10 @@ pub type Call =
   | close(seen: Seen<Summary>)
   | bill(order_id: Text)
   | set_bill(order_id: Text, change: Edit<Bill?>)
+  | payments(order_id: Text)
+  | settle(seen: Seen<Standing>)
+  | record(seen: Seen<Standing>, kind: EntryKind, amount: Cash)
+  | remove_entry(order_id: Text, member_id: Text, number: Int)
 
 fn make(call: Call, user: User, edit db: State, edit tx: Tx) {
   match call {
@@ -51,6 +57,11 @@ fn make(call: Call, user: User, edit db: State, edit tx: Tx) {
     :close(seen) => closing.close(user, edit db, edit tx, seen)
     :bill(order_id) => _ = bills.one(user, db, order_id)
     :set_bill(order_id, change) => _ = bills.set(user, edit db, edit tx, order_id, change)
+    :payments(order_id) => _ = payments.list(user, db, order_id)
+    :settle(seen) => payments.settle(user, edit db, edit tx, seen)
+    :record(seen, kind, amount) => payments.record(user, edit db, edit tx, seen, kind, amount)
+    :remove_entry(order_id, member_id, number) =>
+      payments.remove(user, edit db, order_id, member_id, number)
   }
 }
 

@@ -2,7 +2,7 @@
 import json { Json }
 import time
 import ../share/menu { Choice, Menu }
-import ../share/money { Amount, Money }
+import ../share/money { Amount, EntryKind, Money }
 import ./pizzas { Pizza }
 
 pub type Name = Text
@@ -31,5 +31,15 @@ pub data Bill { pizzas: Amount, extras: Amount, how_to_pay: HowToPay = "" }
 
 pub Bill is Json
 
-// A member's part of a bill, with the slices and the people that it covers.
-pub data Share { slices: Int, people: Int, amount: Money }
+// `number` is the revision that the entry gave its share, so it's never used again.
+pub data Entry { number: Int, kind: EntryKind, amount: Money, organizer_id: Text, at: Moment }
+  where amount > 0
+
+// A member's part of a bill, with the slices and the people that it covers. `revision` goes up
+// whenever the amount or the entries change.
+pub data Share { slices: Int, people: Int, amount: Money, entries: List<Entry>, revision: Int }
+
+// This is below zero if the member gets money back.
+pub fn Share.owed(self) -> Money {
+  @amount + @entries.sum(entry => if entry.kind is :refund { entry.amount } else { -entry.amount })
+}

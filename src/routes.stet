@@ -9,6 +9,7 @@ import ./closing
 import ./orders
 import ./organizing
 import ./overview
+import ./payments
 import ./people
 import ./reset
 import ./state { database }
@@ -29,6 +30,7 @@ pub fn add(edit router: backend.Router) {
   orders.add_routes(edit router)
   organizing.add_routes(edit router)
   overview.add_routes(edit router)
+  payments.add_routes(edit router)
   people.add_routes(edit router)
   reset.add_routes(edit router)
   backend.add_sign_out(edit router, database)

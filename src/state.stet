@@ -76,7 +76,7 @@ pub State is saved_state.Stored {
     proved require kept_closed
 
     kept_bills = tx.keeps_rule(
-      "only an organizer changes a bill or a share",
+      "only an organizer changes a bill, a share or an entry",
       may_change_bills(before, after, tx),
     )
     proved require kept_bills

@@ -5,7 +5,7 @@ import ../share/menu { Menu, Topping }
 import ../share/money { Amount, Money }
 import ./halves { Half }
 import ./pizzas { Pizza }
-import ./records { Details }
+import ./records { Details, Entry }
 
 pub fn game_night(toppings: List<Topping> = ["Cheese", "Ham", "Olive"]) -> Details {
   date = time.Date.parse("2027-03-05") else panic("that's a date")
@@ -139,8 +139,12 @@ test "every answer belongs to an order" {
   expect not is_allowed("olga", db => db.orders.remove("open"))
 }
 
+fn share_of(amount: Money, entries: List<Entry> = []) -> Share {
+  Share { slices: 2, people: 1, amount, entries, revision: 1 }
+}
+
 fn put_share(edit db: State, order_id: Str, member_id: Str, amount: Money) {
-  db.shares.put((order_id, member_id), Private(member_id, Share { slices: 2, people: 1, amount }))
+  db.shares.put((order_id, member_id), Private(member_id, share_of(amount)))
 }
 
 fn charge_ann(edit db: State, order_id: Str, pizzas: Amount, share: Money) {
@@ -155,11 +159,16 @@ fn billed_state() -> State {
   sample
 }
 
-test "only an organizer changes a bill or a share" {
+test "only an organizer changes a bill, a share or an entry" {
   (user_id, may) = each(("olga", true), ("ann", false))
   expect is_allowed(user_id, db => charge_ann(edit db, "closed", 9.00, 10.00)) == may
   expect may == is_allowed_on(billed_state(), user_id, db => {
     db.bills.put("closed", Bill { pizzas: 9.00, extras: 1.00, how_to_pay: "To Ann" })
+  })
+
+  paid = Entry { number: 1, kind: :payment, amount: 10, organizer_id: "olga", at: Moment.epoch() }
+  expect may == is_allowed_on(billed_state(), user_id, db => {
+    db.shares.put(("closed", "ann"), Private("ann", share_of(10.00, [paid])))
   })
 }
 

@@ -1,0 +1,113 @@
+// How organizers keep track of who has paid.
+import calls { Seen }
+import unicode
+import server/backend { Tx, User }
+import server/private_rows { Private }
+import ../share/money { Cash, EntryKind, Money }
+import ./access { Viewer }
+import ./account
+import ./bills { Statement }
+import ./records { Entry, Share }
+import ./state { State }
+
+// What an organizer goes by when they record something for a member.
+pub data Standing { order_id: Text, member_id: Text, revision: Int, owed: Money }
+
+pub data Payer { key id: Text, name: Text, statement: Statement, standing: Standing }
+pub data Totals { to_collect: Money, to_hand_back: Money }
+pub data Collection { payers: List<Payer>, totals: Totals }
+
+// Lists everyone who has a share, unsettled first, and then by name.
+export query list(user: User, db: State, order_id: Text) -> Collection {
+  shares = access.shares(db, access.organizer(user), order_id)
+  payers = shares.map(((id, share)) => Payer {
+    id,
+    name: account.name_of(db, id),
+    statement: bills.statement(db, share),
+    standing: standing(order_id, id, share),
+  })
+
+  Collection {
+    payers: payers.sorted_by(payer => (payer.statement.owed == 0, unicode.lower(payer.name))),
+    totals: add_up(shares.map(((_, share)) => share.owed())),
+  }
+}
+
+pub fn add_up(owed: [Money]) -> Totals {
+  Totals {
+    to_collect: owed.sum(amount => max(amount, 0)),
+    to_hand_back: owed.sum(amount => max(-amount, 0)),
+  }
+}
+
+fn standing(order_id: Str, member_id: Str, share: Share) -> Standing {
+  Standing { order_id, member_id, revision: share.revision, owed: share.owed() }
+}
+
+// Records a payment of all that the member owes, or a refund of all that they're due.
+export mutation settle(user: User, edit db: State, edit tx: Tx, seen: Seen<Standing>) {
+  (organizer, owed) = (access.organizer(user), seen.value.owed)
+  share = unchanged_share(db, organizer, seen)
+  if owed == 0 { fail calls.invalid("They're already settled.") }
+
+  kind: EntryKind = if owed > 0 { :payment } else { :refund }
+  save(edit db, seen.value, with_entry(share, kind, owed.abs(), organizer, tx.now))
+}
+
+export mutation record(
+  user: User,
+  edit db: State,
+  edit tx: Tx,
+  seen: Seen<Standing>,
+  kind: EntryKind,
+  amount: Cash,
+) {
+  organizer = access.organizer(user)
+  share = unchanged_share(db, organizer, seen)
+  due = max(-share.owed(), 0)
+  if kind is :refund and amount > due {
+    fail calls.invalid("A refund can't be more than the {due} that's due.", field: "amount")
+  }
+
+  save(edit db, seen.value, with_entry(share, kind, amount, organizer, tx.now))
+}
+
+// An entry never changes, so its number is all that the organizer needs to have seen.
+export mutation remove(user: User, edit db: State, order_id: Text, member_id: Text, number: Int) {
+  share = share_of(db, access.organizer(user), order_id, member_id)
+  if not share.entries.any(entry => entry.number == number) {
+    fail calls.not_found("That entry has already been removed.")
+  }
+
+  entries = share.entries.filter(entry => entry.number != number)
+  without = Share { ..share, entries, revision: share.revision + 1 }
+  db.shares.put((order_id, member_id), Private(member_id, without))
+}
+
+fn share_of(db: State, organizer: Viewer, order_id: Str, member_id: Str) -> Share {
+  if access.bill(db, organizer, order_id) is none {
+    fail calls.invalid("This order has no bill yet.")
+  }
+
+  access.share(db, organizer, order_id, member_id)
+    else fail calls.invalid("They have no share of this bill.")
+}
+
+fn unchanged_share(db: State, organizer: Viewer, seen: Seen<Standing>) -> Share {
+  Standing { order_id, member_id, .. } = seen.value
+  share = share_of(db, organizer, order_id, member_id)
+  seen.check_unchanged(
+    standing(order_id, member_id, share),
+    message: "Their share or their payments have just changed, so this wasn't recorded. Look again.",
+  )
+  share
+}
+
+fn with_entry(share: Share, kind: EntryKind, amount: Money, by: Viewer, at: Moment) -> Share {
+  entry = Entry { number: share.revision + 1, kind, amount, organizer_id: by.id, at }
+  Share { ..share, entries: share.entries + [entry], revision: entry.number }
+}
+
+fn save(edit db: State, place: Standing, share: Share) {
+  db.shares.put((place.order_id, place.member_id), Private(place.member_id, share))
+}

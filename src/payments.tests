@@ -1,0 +1,196 @@
+import tasks
+import server/scenarios { kill, start }
+import ./club {
+  Night, ask, billed_night, busy_night, close_order, organizer, payer_named, removal, set_bill,
+  start_order,
+}
+import ./main { play }
+import ./orders
+import ./people { id_of }
+
+with scenarios
+
+const changed =
+  "Their share or their payments have just changed, so this wasn't recorded. Look again."
+
+fn collection(night: Night) -> Collection { night.olga.send(Server.payments.list(night.id)) }
+
+fn totals(night: Night) -> (Money, Money) {
+  Totals { to_collect, to_hand_back } = collection(night).totals
+  (to_collect, to_hand_back)
+}
+
+test "payments and refunds outlast a corrected bill and a restart, and leave the boxes alone" {
+  play(() => {
+    night = busy_night()
+    close_order(night.olga, night.id)
+    at_closing = night.olga.send(Server.orders.one(night.id))
+    set_bill(night.olga, night.id, 30.00, 6.00)
+    expect totals(night) == (36.00, 0.00)
+
+    night.settle("Ann")
+    night.record("Bo", :payment, 5.00)
+    night.record("Cy", :payment, 10.00)
+    expect night.owed() == [0.00, 6.00, -2.00]
+    expect collection(night).payers.map(payer => payer.name) == ["Bo", "Cy", "Ann"]
+
+    set_bill(night.olga, night.id, 20.00, 6.00)
+    expect night.owed() == [-5.00, 3.00, -4.00] and totals(night) == (3.00, 9.00)
+    expect night.record("Ann", :refund, 5.01) fails e
+      and e.message == "A refund can't be more than the 5.00 that's due."
+    night.record("Ann", :refund, 5.00)
+    night.olga.send(removal(night.olga, night.id, "Bo"))
+    expect night.owed() == [0.00, 8.00, -4.00]
+    expect night.statements()[0].entries.map(it => (it.kind, it.amount, it.by))
+      == [(:payment, 17.00, "Olga"), (:refund, 5.00, "Olga")]
+
+    as_it_was = (collection(night), night.statements())
+    kill()
+    start([])
+    expect (collection(night), night.statements()) == as_it_was
+    expect night.olga.send(Server.orders.one(night.id)) == at_closing
+  })
+}
+
+test "recording from a screen that's behind is refused, for just the member who has changed" {
+  play(() => {
+    (night, pat) = (billed_night(), organizer("Pat"))
+    (bo, cy) = (night.seen("Bo"), night.seen("Cy"))
+    night.settle("Bo")
+    late = each(Server.payments.settle(bo), Server.payments.record(bo, :payment, 11.00))
+    expect pat.send(late) fails e and e.message == changed
+    pat.send(Server.payments.settle(cy))
+    expect night.statements().map(it => it.entries.map(entry => entry.by))
+      == [[], ["Olga"], ["Pat"]]
+  })
+}
+
+test "a screen is behind after a change that was undone, but not if the share stayed the same" {
+  play(() => {
+    night = billed_night()
+    (ann, bo) = (night.seen("Ann"), night.seen("Bo"))
+    night.settle("Bo")
+    night.olga.send(removal(night.olga, night.id, "Bo"))
+    expect night.olga.send(Server.payments.settle(bo)) fails e and e.message == changed
+
+    cy = night.seen("Cy")
+    set_bill(night.olga, night.id, 30.00, 6.00, "Cash, please")
+    set_bill(night.olga, night.id, 32.00, 3.00)
+    expect night.shares() == [17.00, 10.60, 7.40]
+    set_bill(night.olga, night.id, 30.00, 6.00)
+    expect night.olga.send(Server.payments.settle(cy)) fails e and e.message == changed
+    night.olga.send(Server.payments.settle(ann))
+    expect night.owed() == [0.00, 11.00, 8.00]
+  })
+}
+
+test "if organizers race to record the same cash, it's counted once" {
+  play(() => {
+    night = billed_night()
+    (olga, pat, bo, cy) = (night.olga, organizer("Pat"), night.seen("Bo"), night.seen("Cy"))
+    simulate(only: [], () => {
+      accepted = tasks.map_index(3, i => {
+        reply = match i {
+          0 => olga.post_call(Server.payments.settle(bo))
+          1 => pat.post_call(Server.payments.record(bo, :payment, 11.00))
+          else => pat.post_call(Server.payments.settle(cy))
+        }
+
+        reply.status() == 200
+      })
+
+      expect accepted[0] != accepted[1] and accepted[2]
+      expect night.owed() == [17.00, 0.00, 0.00]
+    })
+  })
+}
+
+test "a payment is saved once, even if the server crashes or its disk fails" {
+  play(() => {
+    night = billed_night()
+    payment = Server.payments.record(night.seen("Bo"), :payment, 5.00)
+    same_call = night.olga.with_header("idempotency-key", "payment")
+    _ = simulate(() => same_call.post_call(payment))
+    same_call.send(payment)
+    expect night.owed() == [17.00, 6.00, 8.00]
+  })
+}
+
+test "a late removal can't take away a newer entry" {
+  play(() => {
+    night = billed_night()
+    night.settle("Bo")
+    removing = removal(night.olga, night.id, "Bo")
+    night.olga.send(removing)
+    night.settle("Bo")
+    expect night.olga.send(removing) fails e and e.message == "That entry has already been removed."
+    expect night.owed() == [17.00, 0.00, 8.00]
+  })
+}
+
+test "nothing is recorded without a bill, a share, an amount or an organizer" {
+  play(() => {
+    night = busy_night()
+    (id, olga, ann) = (night.id, night.olga, night.ann)
+    close_order(olga, id)
+    guess = Standing { order_id: id, member_id: id_of(olga, "Ann"), revision: 0, owed: 0 }
+    expect olga.send(Server.payments.record(Seen.of(guess), :payment, 1.00)) fails e
+      and e.message == "This order has no bill yet."
+
+    set_bill(olga, id, 30.00, 6.00)
+    night.settle("Bo")
+    as_it_was = collection(night)
+    olgas = Seen.of(Standing { ..guess, member_id: id_of(olga, "Olga") })
+    expect olga.send(Server.payments.record(olgas, :payment, 1.00)) fails e
+      and e.message == "They have no share of this bill."
+    expect night.settle("Bo") fails e and e.message == "They're already settled."
+    for name in ["Ann", "Bo"] {
+      expect night.record(name, :refund, 0.01) fails e and e.field == "amount"
+    }
+
+    for call in [
+      Server.payments.settle(night.seen("Ann")),
+      Server.payments.record(night.seen("Ann"), :payment, 17.00),
+      removal(olga, id, "Bo"),
+    ] {
+      expect ann.send(call) fails e and e.kind is :forbidden
+    }
+
+    expect ann.send(Server.payments.list(id)) fails e and e.kind is :forbidden
+    expect collection(night) == as_it_was
+  })
+}
+
+test "a typed payment is from 0.01 to 99,999.99, with two decimals" {
+  play(() => {
+    night = billed_night()
+    Standing { member_id, revision, .. } = night.seen("Ann").value
+    (amount, status, owed) = each(
+      ("0.01", 200, "16.99"),
+      ("99999.99", 200, "-99982.99"),
+      (each("0.00", "-1", "1.005", "100000"), 400, "17.00"),
+    )
+    seen = "\"order_id\":\"{night.id}\",\"member_id\":\"{member_id}\",\"revision\":{revision}"
+    body = "\{\"seen\":\{{seen},\"owed\":17},\"kind\":\"payment\",\"amount\":{amount}}"
+    expect night.olga.post("/_calls/payments/record", body).status() == status
+    expect "{night.owed()[0]}" == owed
+  })
+}
+
+test "one tap settles the largest share, and hands all of it back" {
+  play(() => {
+    olga = organizer()
+    night = Night { id: start_order(olga), olga, ann: olga, bo: olga, cy: olga }
+    ask(olga, night.id, 1, ["Ham"])
+    close_order(olga, night.id)
+    for amount in [Money(99_999.99), Money(0)] {
+      set_bill(olga, night.id, amount, amount)
+      night.settle("Olga")
+    }
+
+    statement = payer_named(olga, night.id, "Olga").statement
+    expect statement.entries.map(it => (it.kind, it.amount))
+      == [(:payment, 199_999.98), (:refund, 199_999.98)]
+    expect statement.owed == 0
+  })
+}
