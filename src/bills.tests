@@ -1,4 +1,5 @@
-import server/scenarios
+import test_tabs { css }
+import server/scenarios { becomes_true, wait }
 import ./account { joined }
 import ./club {
   Night, ask, billed_night, busy_night, close_order, member, organizer, set_bill, start_order,
@@ -104,5 +105,72 @@ test "someone who hasn't been let in can see no bill" {
   play(() => {
     night = billed_night()
     expect joined("Mal").send(Server.bills.one(night.id)) fails e and e.kind is :forbidden
+  })
+}
+
+test "an organizer enters a bill and corrects it, and a member's screen follows" with test_tabs {
+  play(() => {
+    night = busy_night()
+    (olga, ann) = (night.olga.open_tab(night.path()), night.ann.open_tab(night.path()))
+    expect not olga.is_visible("Enter the bill")
+    close_order(night.olga, night.id)
+    wait(2s)
+    expect ann.is_visible("Find your 5 slices") and ann.count(css(".bill")) == 0
+
+    olga.click("Enter the bill")
+    olga.type("Pizzas", "30")
+    olga.type("Extras (delivery and tip)", "6")
+    olga.type("How to pay (optional)", "Cash to Olga")
+    olga.click("Save the bill")
+    wait(2s)
+    expect ann.texts(css(".amounts dd")) == ["30.00", "6.00", "36.00"]
+    expect ann.has_text(css(".how-to-pay"), "Cash to Olga") and ann.is_visible("You owe 17.00")
+    expect not ann.is_visible("Correct the bill") and olga.count(css(".my-share")) == 0
+
+    olga.click("Correct the bill")
+    expect olga.value("Pizzas") == "30.00"
+    olga.type("Pizzas", "25.99")
+    olga.type("Extras (delivery and tip)", "5")
+    olga.click("Save the bill")
+    expect becomes_true(5s, () => ann.is_visible("You owe 14.66"))
+  })
+}
+
+test "the bill's form refuses a bad amount, and says why" with test_tabs {
+  play(() => {
+    night = billed_night()
+    tab = night.olga.open_tab(night.path())
+    tab.click("Correct the bill")
+    (typed, reason) = each(
+      (each("-1", "100000"), "Enter an amount from 0.00 to 99,999.99."),
+      (each("1.005", "1.000"), "at most 2 decimal places"),
+    )
+    tab.type("Pizzas", typed)
+    tab.click("Save the bill")
+    expect tab.has_text(css(".field-error"), reason) and night.shares() == [17.00, 11.00, 8.00]
+  })
+}
+
+test "a member sees their share, their own entries and where that leaves them" with test_tabs {
+  play(() => {
+    night = billed_night().again_with_guests()
+    night.record("Ann", :payment, 20.00)
+    night.record("Ann", :refund, 1.50)
+    night.settle("Bo")
+
+    ann = night.ann.open_tab(night.path())
+    expect ann.is_visible("You get back 3.00")
+    expect ann.is_visible("Your share is 15.50, for 5 slices and 2 people.")
+    expect ann.texts(css(".entries strong")) == ["Paid 20.00", "Refunded 1.50"]
+    expect ann.texts(css(".entries small"))[0] == "Recorded by Olga, Mar 1, 2027, 9:00 AM"
+    expect ann.count(css(".bill button")) == 0
+
+    bo = night.bo.open_tab(night.path())
+    expect bo.is_visible("You're settled")
+    expect bo.is_visible("Your share is 4.00, for 1 slice and 1 person.")
+
+    di = member("Di").open_tab(night.path())
+    expect di.texts(css(".amounts dd")) == ["20.00", "6.00", "26.00"]
+    expect di.count(css(".my-share")) == 0
   })
 }

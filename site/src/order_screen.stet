@@ -1,7 +1,9 @@
 // One order.
 import locale
 import widgets/tabs
+import ../../src/bills
 import ../../src/orders { OrderPage, Summary }
+import ./bill_card { BillCard }
 import ./box_grid { BoxGrid }
 import ./eater_table { EaterTable }
 import ./guests { MyGuests }
@@ -18,6 +20,7 @@ table Section | label: Str {
 
 view OrderScreen(id: Text, edit show: Section = :boxes) at "/orders/{id}" in Shell {
   live order = await Server.orders.one(id)
+  live billing = await Server.bills.one(id)
 
   // There's no ticket until the order is closed, so nobody reads out pizzas that may still change.
   live sections = Section.all.filter(it => it != :ticket or @order.closed is not none)
@@ -28,6 +31,7 @@ view OrderScreen(id: Text, edit show: Section = :boxes) at "/orders/{id}" in She
   <div class="order">
     <aside class="stack">
       <MySlices order={@order}/>
+      if @order.closed is not none { <BillCard order_id={id} billing={@billing}/> }
       <MyGuests order={@order}/>
       if @order.may_organize { <YetToAnswer order={@order}/> }
     </aside>
