@@ -33,6 +33,8 @@ hgroup .badge { flex-shrink: 1; white-space: normal }
 @media (min-width: 56rem) { .order { gap: 2rem; grid-template-columns: 23rem minmax(0, 1fr) } }
 .order .stats { display: grid; grid-template-columns: repeat(4, 1fr); gap: 1rem }
 .order .stats > div { border: 0; padding-top: 0 }
+.order .payments .stats { grid-template-columns: repeat(2, 1fr) }
+.payments strong, .payments .detail, .payer { overflow-wrap: anywhere }
 
 .note {
   max-width: none;
@@ -62,5 +64,5 @@ hgroup .badge { flex-shrink: 1; white-space: normal }
 
 @media print { .order > aside, [role=tablist] { display: none } .order { display: block } }
 
-/* On a phone, the ticket comes first while it's being read out. */
-@media (width < 56rem) { .order:has(.ticket) > aside { order: 1 } }
+/* On a phone, the ticket comes first while it's being read out, and so do the payments. */
+@media (width < 56rem) { .order:has(.ticket, .payments) > aside { order: 1 } }

@@ -1,11 +1,14 @@
 // The page can still be used with the longest names that are allowed. These tests need Chromium.
-import calls { Edit }
+import calls { Edit, Seen }
 import test_tabs { BrowserTab, css }
 import server/scenarios
 import ./account
-import ./club { ask, bring, close_order, member, organizer, start_order }
+import ./club {
+  ask, billed_night, bring, close_order, member, organizer, payer_named, set_bill, start_order,
+}
 import ./main { play }
 import ./organizing
+import ./payments
 import ./setup { Setup }
 import ./state { game_night }
 
@@ -21,6 +24,20 @@ test "a guest's long name leaves their buttons on a phone's screen" {
     tab.resize(390, 800)
     button = tab.bounding_box("Remove {name}")
     expect button.x + button.width <= 390.0
+  })
+}
+
+// The next member's button moves up to where the first tap was.
+test "a double tap on a phone collects from one member" {
+  set_time_limit(2m)
+  play(() => {
+    night = billed_night()
+    tab = night.olga.open_tab("{night.path()}?show=payments")
+    tab.resize(390, 800)
+    button = tab.bounding_box("Collect 17.00: ann@example.com")
+    expect button.x + button.width <= 390.0 and button.y + button.height <= 700.0
+    tab.double_click("Collect 17.00: ann@example.com")
+    expect night.owed() == [0.00, 11.00, 8.00]
   })
 }
 
@@ -61,6 +78,13 @@ test "every screen fits a phone when each text is as long as it can be" {
       "{order}/edit",
     ])
     close_order(olga, id)
-    expect while_open + too_wide(tab, ["/", order, "{order}?show=ticket"]) == []
+    once_closed = too_wide(tab, ["/", order, "{order}?show=ticket"])
+
+    set_bill(olga, id, 99_999.99, 99_999.99, "W".repeat(200))
+    seen = Seen.of(payer_named(olga, id, "W".repeat(100)).standing)
+    olga.send(Server.payments.record(seen, :payment, 99_999.99))
+    expect while_open + once_closed + too_wide(tab, ["/", order, "{order}?show=payments"]) == []
+    tab.click("Entries: olga@example.com")
+    expect not tab.overflows_horizontally(css("dialog.payer"))
   })
 }

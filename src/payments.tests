@@ -1,10 +1,12 @@
 import tasks
-import server/scenarios { kill, start }
+import test_tabs { BrowserTab, css }
+import server/scenarios { becomes_true, kill, start, wait }
 import ./club {
   Night, ask, billed_night, busy_night, close_order, organizer, payer_named, removal, set_bill,
   start_order,
 }
 import ./main { play }
+import ./account
 import ./orders
 import ./people { id_of }
 
@@ -192,5 +194,109 @@ test "one tap settles the largest share, and hands all of it back" {
     expect statement.entries.map(it => (it.kind, it.amount))
       == [(:payment, 199_999.98), (:refund, 199_999.98)]
     expect statement.owed == 0
+  })
+}
+
+fn open_payments(by: scenarios.TestClient, night: Night) -> BrowserTab {
+  by.open_tab("{night.path()}?show=payments")
+}
+
+// The two totals, and then each row's name and balance.
+fn on_screen(tab: BrowserTab) -> List<Text> {
+  tab.texts(css(".payments dd, .payments td strong, .payments td .balance"))
+}
+
+fn type_entry(tab: BrowserTab, name: Str, amount: Str, button: Str) {
+  tab.click("Entries: {name}@example.com")
+  tab.type("Amount", amount)
+  tab.click(button)
+}
+
+test "an organizer collects, hands back and removes a mistake" with test_tabs {
+  play(() => {
+    night = billed_night()
+    tab = night.olga.open_tab(night.path())
+    tab.click("Who has paid")
+    expect on_screen(tab)
+      == ["36.00", "0.00", "Ann", "Owes 17.00", "Bo", "Owes 11.00", "Cy", "Owes 8.00"]
+
+    tab.click("Collect 17.00: ann@example.com")
+    type_entry(tab, "bo", "5", "Record a payment")
+    type_entry(tab, "cy", "10", "Record a payment")
+    expect on_screen(tab)
+      == ["6.00", "2.00", "Bo", "Owes 6.00", "Cy", "Gets back 2.00", "Ann", "Settled"]
+
+    tab.click("Correct the bill")
+    tab.type("Pizzas", "20")
+    tab.click("Save the bill")
+    expect on_screen(tab)
+      == ["3.00", "9.00", "Ann", "Gets back 5.00", "Bo", "Owes 3.00", "Cy", "Gets back 4.00"]
+
+    type_entry(tab, "ann", "5.01", "Record a refund")
+    expect tab.is_visible("A refund can't be more than the 5.00 that's due.")
+    tab.type("Amount", "5")
+    tab.click("Record a refund")
+    tab.click("Hand back 4.00: cy@example.com")
+
+    tab.click("Entries: bo@example.com")
+    expect tab.texts(css("dialog .entries strong")) == ["Paid 5.00"]
+    expect not tab.is_visible("Record a refund")
+    for (answer, owed) in [("Keep it", Money(3)), ("Remove it", Money(8))] {
+      tab.click("Remove the payment of 5.00")
+      tab.click(answer)
+      expect night.owed() == [0.00, owed, 0.00]
+    }
+
+    tab.click("Close")
+    expect on_screen(tab) == ["8.00", "0.00", "Bo", "Owes 8.00", "Ann", "Settled", "Cy", "Settled"]
+  })
+}
+
+test "a tap that crosses another organizer's is refused, and the next member's counts"
+    with test_tabs {
+  play(() => {
+    night = billed_night()
+    pat = open_payments(organizer("Pat"), night)
+    pat.set_network(:late_request(1s))
+    pat.click("Collect 11.00: bo@example.com")
+    night.settle("Bo")
+    expect becomes_true(10s, () => pat.has_text(css("body"), changed))
+    pat.set_network(:ok)
+    wait(2s)
+    pat.click("Collect 8.00: cy@example.com")
+    expect night.statements().map(it => it.entries.map(entry => entry.by))
+      == [[], ["Olga"], ["Pat"]]
+  })
+}
+
+test "cash that someone else records while an organizer is typing isn't counted again"
+    with test_tabs {
+  play(() => {
+    night = billed_night()
+    pat = open_payments(organizer("Pat"), night)
+    pat.click("Entries: bo@example.com")
+    pat.type("Amount", "5")
+    night.record("Bo", :payment, 5.00)
+    wait(5s)
+    pat.click("Record a payment")
+    expect night.owed() == [17.00, 6.00, 8.00] and pat.count(css(".form-error")) == 1
+  })
+}
+
+test "rows tell like names apart, a disabled member keeps theirs, and members get none"
+    with test_tabs {
+  play(() => {
+    night = billed_night()
+    _ = night.cy.send(Server.account.rename(calls.Edit<Text>.of("Cy", "Bo")))
+    night.olga.send(Server.people.set_disabled(id_of(night.olga, "Cy"), true))
+    tab = open_payments(night.olga, night)
+    expect tab.texts(css("td:has(strong) small"))
+      == ["ann@example.com", "bo@example.com", "cy@example.com"]
+    expect tab.texts(css("tr:has(.danger) .balance")) == ["Owes 8.00"]
+    tab.click("Collect 8.00: cy@example.com")
+    expect totals(night) == (28.00, 0.00)
+
+    ann = open_payments(night.ann, night)
+    expect ann.count(css(".payments")) == 0 and not ann.is_visible("Payments")
   })
 }

@@ -20,6 +20,9 @@ pub view BillCard(order_id: Text, billing: BillPage) {
       }
       if billing.may_organize {
         <div class="row">
+          if billing.bill is not none {
+            <a class="button" href="/orders/{order_id}?show=payments">"Who has paid"</a>
+          }
           <button on.click={@is_editing = true}>
             if billing.bill is none { "Enter the bill" } else { "Correct the bill" }
           </button>

@@ -10,12 +10,14 @@ import ./guests { MyGuests }
 import ./layout { Shell }
 import ./my_slices { MySlices }
 import ./organizer_tools { OrganizerButtons, YetToAnswer }
+import ./payments_table { Payments }
 import ./ticket { Ticket }
 
 table Section | label: Str {
   boxes       | "Boxes"
   eaters      | "Who eats what"
   ticket      | "For the pizzeria"
+  payments    | "Payments"
 }
 
 view OrderScreen(id: Text, edit show: Section = :boxes) at "/orders/{id}" in Shell {
@@ -23,7 +25,9 @@ view OrderScreen(id: Text, edit show: Section = :boxes) at "/orders/{id}" in She
   live billing = await Server.bills.one(id)
 
   // There's no ticket until the order is closed, so nobody reads out pizzas that may still change.
-  live sections = Section.all.filter(it => it != :ticket or @order.closed is not none)
+  live sections = Section.all
+    .filter(it => it != :ticket or @order.closed is not none)
+    .filter(it => it != :payments or (@billing.may_organize and @billing.bill is not none))
   live shown = if @sections.has(@show) { @show } else { Section.boxes }
 
   <title>{@order.details.title}</title>
@@ -51,6 +55,7 @@ view OrderScreen(id: Text, edit show: Section = :boxes) at "/orders/{id}" in She
           :boxes => <BoxGrid boxes={@order.boxes}/>
           :eaters => <EaterTable order={@order}/>
           :ticket => <Ticket order={@order}/>
+          :payments => <Payments order_id={id}/>
         }
       </tabs.Panel>
     </div>

@@ -1,0 +1,101 @@
+// Where an organizer collects the money for one order.
+import calls
+import fields
+import icons { Icon }
+import extra/data_table
+import ../../src/payments { Payer }
+import ../../src/people { Person }
+import ./entries_dialog { EntriesDialog }
+import ./money_parts { BalanceBadge, coverage }
+
+data Row { id: Text, name: Text, email: Text, is_disabled: Bool, payer: Payer }
+
+Row is fields.Fields
+
+fn rows_of(payers: [Payer], everyone: [Person]) -> List<Row> {
+  accounts = Map.of(everyone, person => (person.id, person))
+  payers.map(payer => {
+    account = accounts.get(payer.id) else panic("whoever answered has an account")
+    Row {
+      id: payer.id,
+      name: payer.name,
+      email: account.email,
+      is_disabled: account.is_disabled,
+      payer,
+    }
+  })
+}
+
+pub view Payments(order_id: Text) {
+  live collection = Server.payments.list(order_id)
+  live everyone = Server.people.list()
+
+  <div class="stack payments">
+    if @collection is some(collection) and @everyone is some(everyone) {
+      <dl class="stats">
+        <div><dt>"To collect"</dt><dd>"{collection.totals.to_collect}"</dd></div>
+        <div><dt>"To hand back"</dt><dd>"{collection.totals.to_hand_back}"</dd></div>
+      </dl>
+      <PayerTable rows={rows_of(collection.payers, everyone)}/>
+    }
+  </div>
+}
+
+view PayerTable(rows: List<Row>) {
+  // Nothing can be sorted, so whoever is unsettled stays first.
+  live columns = [
+    data_table.column("name", "Member", sortable: false, cell_class: "wrap", also_shows: ["email"]),
+    data_table.column("balance", "Balance", cell_class: "card-top", has_data: false),
+    data_table.column("share", "Share", cell_class: "wrap", has_data: false),
+    data_table.column("record", "Record", has_data: false),
+  ]
+  live table = data_table.table(rows, row => row.id, @columns)
+
+  // The dialog is outside its row, which may move to another page as entries come and go.
+  var open_id: Text? = none
+
+  if rows.size > 10 { <data_table.Search table={@table} label="Find someone"/> }
+  <data_table.Table table={@table} label="Who has paid">
+    view cell(row, field) {
+      statement = row.payer.statement
+      match field {
+        "name" => <NameCell row={row}/>
+        "balance" => <BalanceBadge owed={statement.owed}/>
+        "share" => <span>
+          "{statement.share}"<small class="detail">{coverage(statement)}</small>
+        </span>
+        else => <RowButtons row={row} on.open={@open_id = row.id}/>
+      }
+    }
+  </data_table.Table>
+  if @table.page_count > 1 { <data_table.Footer table={@table}/> }
+  if rows.first_where(row => row.id == @open_id) is some(row) {
+    <EntriesDialog key={row.id} payer={row.payer} email={row.email} on.close={@open_id = none}/>
+  }
+}
+
+view NameCell(row: Row) {
+  <strong>{row.name}</strong>
+  if row.is_disabled { " " <span class="badge danger">"disabled"</span> }
+  <small class="detail">{row.email}</small>
+}
+
+view RowButtons(row: Row, on.open) {
+  live decision = calls.deciding_on(row.payer.standing)
+  live owed = row.payer.standing.owed
+  live words = if @owed > 0 { "Collect {@owed}" } else { "Hand back {-@owed}" }
+
+  <div class="row">
+    if @owed != 0 {
+      <button
+        aria-label="{@words}: {row.email}"
+        on.click={await Server.payments.settle(@decision.seen)}
+      >
+        {@words}
+      </button>
+    }
+    <button class="ghost icon end" aria-label="Entries: {row.email}" title="Another amount, and entries" on.click={on.open()}>
+      <Icon name={icons.ellipsis}/>
+    </button>
+  </div>
+}
