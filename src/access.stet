@@ -6,6 +6,7 @@ import server/backend { User }
 import server/private_rows { Private }
 import server/store
 import ../share/menu { Choice }
+import ../share/money { Money }
 import ./account
 import ./halves { Want, can_be_served, has_each_once, slices_wanted }
 import ./pizzas { Pizza }
@@ -231,4 +232,25 @@ pub fn shares(db: State, viewer: Viewer, order_id: Str) -> List<(Text, Share)> {
     .under(order_id)
     .keys()
     .filter_map(key => share(db, viewer, order_id, key.1).map(found => (key.1, found)))
+}
+
+// The id of each order on which the viewer isn't settled, oldest first, and what they owe on it.
+pub fn my_debts(db: State, viewer: Viewer) -> List<(Text, Money)> {
+  db.shares.all_with_key(it => it.of_member, viewer.id)
+    .keys()
+    .map(key => (key.0, owed(db, viewer, key)))
+}
+
+// For an organizer, the same for every order on which anyone isn't, with what each of those owes.
+pub fn club_debts(db: State, viewer: Viewer) -> List<(Text, List<Money>)> {
+  if not viewer.is_organizer { return [] }
+
+  db.bills.all()
+    .keys()
+    .map(id => (id, db.shares.all_with_key(it => it.in_order, id).keys().map(key => owed(db, viewer, key))))
+    .filter(((_, amounts)) => not amounts.is_empty())
+}
+
+fn owed(db: State, viewer: Viewer, key: (Text, Text)) -> Money {
+  share(db, viewer, key.0, key.1)?.owed() else panic("the viewer may read that share")
 }

@@ -10,6 +10,7 @@ import ./access { Eater }
 import ./answers { Guest }
 import ./bills
 import ./closing
+import ./debts
 import ./orders { Summary }
 import ./organizing
 import ./overview
@@ -39,6 +40,7 @@ pub type Call =
   | settle(seen: Seen<Standing>)
   | record(seen: Seen<Standing>, kind: EntryKind, amount: Cash)
   | remove_entry(order_id: Text, member_id: Text, number: Int)
+  | debts
 
 fn make(call: Call, user: User, edit db: State, edit tx: Tx) {
   match call {
@@ -62,6 +64,7 @@ fn make(call: Call, user: User, edit db: State, edit tx: Tx) {
     :record(seen, kind, amount) => payments.record(user, edit db, edit tx, seen, kind, amount)
     :remove_entry(order_id, member_id, number) =>
       payments.remove(user, edit db, order_id, member_id, number)
+    :debts => _ = debts.list(user, db)
   }
 }
 

@@ -6,6 +6,7 @@ import ./account_mail
 import ./answers
 import ./bills
 import ./closing
+import ./debts
 import ./orders
 import ./organizing
 import ./overview
@@ -27,6 +28,7 @@ pub fn add(edit router: backend.Router) {
   answers.add_routes(edit router)
   bills.add_routes(edit router)
   closing.add_routes(edit router)
+  debts.add_routes(edit router)
   orders.add_routes(edit router)
   organizing.add_routes(edit router)
   overview.add_routes(edit router)

@@ -26,10 +26,22 @@ pub type State {
 
   // By order id and member id. They're saved with the bill, so that not even a new way of splitting
   // can alter them.
-  pub shares: store.Table<(Text, Text), Private<Share>> = store.Table(),
+  pub shares: store.Table<(Text, Text), Private<Share>, store.InMemory, Unsettled> = store.Table(),
 }
 
 pub State is store.Tables
+
+// These hold just the shares that aren't settled. An index isn't private, so leave them to
+// src/access.stet.
+pub data Unsettled { of_member: store.Index<Text>, in_order: store.Index<Text> }
+
+pub Unsettled is store.Indexes<(Text, Text), Private<Share>> {
+  fn add_keys(edit self, key: (Text, Text), stored: Private<Share>) {
+    if stored.read_for_index(@of_member).owed() == 0 { return }
+    @in_order.add(key.0)
+    @of_member.add(key.1)
+  }
+}
 
 pub const database = saved_state.Database<State>.new()
 

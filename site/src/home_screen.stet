@@ -2,13 +2,16 @@
 import icons { Icon }
 import locale
 import ../../src/account
+import ../../src/debts
 import ../../src/overview { OrderCard }
 import ../../src/people
+import ./debt_lists { DebtLists }
 import ./layout { Shell }
 import ./pizza_picture { PizzaPicture }
 
 view HomeScreen(before: Text? = none) at "/" in Shell {
   live listed = await Server.overview.list(before)
+  live unsettled = await Server.debts.list()
   live is_organizer = await Server.account.is_organizer()
 
   <header>
@@ -25,6 +28,7 @@ view HomeScreen(before: Text? = none) at "/" in Shell {
       for order in @listed.open { <Card order={order} is_open={true}/> }
     </div>
   }
+  <DebtLists debts={@unsettled}/>
   if not @listed.closed.is_empty() {
     <section>
       <h2>"Already ordered"</h2>
