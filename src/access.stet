@@ -220,6 +220,8 @@ pub fn share(db: State, viewer: Viewer, order_id: Str, member_id: Str) -> Share?
 
 // For each of the order's answers, the id of the member who gave it, and its slices.
 pub fn slices_by_member(db: State, viewer: Viewer, order_id: Str) -> List<(Text, Int)> {
+  claim result == db.slices_by_member(order_id)
+
   db.answers.all()
     .under(order_id)
     .to_list()
@@ -228,6 +230,13 @@ pub fn slices_by_member(db: State, viewer: Viewer, order_id: Str) -> List<(Text,
 
 // The order's shares that the viewer may read, each with its member's id.
 pub fn shares(db: State, viewer: Viewer, order_id: Str) -> List<(Text, Share)> {
+  claim every found in result { db.share(order_id, found.0) == found.1 }
+  claim every id: Text {
+    if viewer.is_organizer and db.share(order_id, id) is not none {
+      any found in result { found.0 == id }
+    }
+  }
+
   db.shares.all()
     .under(order_id)
     .keys()
@@ -236,7 +245,18 @@ pub fn shares(db: State, viewer: Viewer, order_id: Str) -> List<(Text, Share)> {
 
 // The id of each order on which the viewer isn't settled, oldest first, and what they owe on it.
 pub fn my_debts(db: State, viewer: Viewer) -> List<(Text, Money)> {
-  db.shares.all_with_key(it => it.of_member, viewer.id)
+  claim every debt in result {
+    debt.1 != 0 and db.share(debt.0, viewer.id)?.cents_owed() == debt.1.units
+  }
+
+  claim every id: Text {
+    if db.share(id, viewer.id) is some(mine) and mine.cents_owed() != 0 {
+      any debt in result { debt.0 == id }
+    }
+  }
+
+  db.shares
+    .all_with_key(it => it.of_member, viewer.id)
     .keys()
     .map(key => (key.0, owed(db, viewer, key)))
 }
@@ -247,7 +267,12 @@ pub fn club_debts(db: State, viewer: Viewer) -> List<(Text, List<Money>)> {
 
   db.bills.all()
     .keys()
-    .map(id => (id, db.shares.all_with_key(it => it.in_order, id).keys().map(key => owed(db, viewer, key))))
+    .map(
+      id => (
+        id,
+        db.shares.all_with_key(it => it.in_order, id).keys().map(key => owed(db, viewer, key)),
+      )
+    )
     .filter(((_, amounts)) => not amounts.is_empty())
 }
 

@@ -6,7 +6,8 @@ import ../share/money { EntryKind, Money }
 import ./access { Viewer }
 import ./account
 import ./records { Bill, Share }
-import ./split
+import ./roles { Role }
+import ./split { Party }
 import ./state { State }
 
 pub data EntryLine { key number: Int, kind: EntryKind, amount: Money, by: Text, at: Moment }
@@ -17,6 +18,18 @@ pub data Statement { slices: Int, people: Int, share: Money, entries: List<Entry
 pub data BillPage { bill: Bill?, mine: Statement?, may_organize: Bool }
 
 export query one(user: User, db: State, order_id: Text) -> BillPage {
+  claim succeeds == (user.role > Role.waiting.rank())
+  claim if succeeds { result.bill == db.bills.row(order_id) }
+
+  // All that it has of any share is the caller's own.
+  claim if succeeds {
+    if db.share(order_id, user.id) is some(saved) {
+      result.mine is some(mine) and mine.is_true_to(saved, db)
+    } else {
+      result.mine is none
+    }
+  }
+
   viewer = access.viewer(user)
   BillPage {
     bill: access.bill(db, viewer, order_id),
@@ -26,6 +39,8 @@ export query one(user: User, db: State, order_id: Text) -> BillPage {
 }
 
 pub fn statement(db: State, share: Share) -> Statement {
+  claim result.is_true_to(share, db)
+
   Statement {
     slices: share.slices,
     people: share.people,
@@ -50,6 +65,23 @@ export mutation set(
   order_id: Text,
   change: Edit<Bill?>,
 ) -> Bill? {
+  spec was = (old db).bills.row(order_id)
+  claim succeeds
+    == (user.role >= Role.organizer.rank()
+      and (old db).closings.has(order_id)
+      and change.over(was) returns some(_))
+  claim if succeeds and change.over(was) returns some(given) {
+    db.bills.row(order_id) == given
+      and db.bills.differs_only_at((old db).bills, order_id)
+      and if was?.pizzas == given.pizzas and was?.extras == given.extras {
+        identical(db.shares, (old db).shares)
+      } else {
+        is_split(given, db, order_id)
+      }
+  }
+
+  claim keeps_the_rest(db, old db, order_id)
+
   organizer = access.organizer(user)
   if access.closing(db, organizer, order_id) is none {
     fail calls.invalid("Only a closed order can have a bill.")
@@ -67,9 +99,16 @@ export mutation set(
 }
 
 fn save_shares(edit db: State, organizer: Viewer, order_id: Str, bill: Bill, oldest_first: [Text]) {
+  proved require organizer.is_organizer
+  claim is_split(bill, db, order_id)
+  claim keeps_the_rest(db, old db, order_id)
+
   parties = split.into_parties(access.slices_by_member(db, organizer, order_id), oldest_first)
   amounts = split.shares(bill, parties)
   for i, party in parties {
+    invariant keeps_the_rest(db, old db, order_id)
+    invariant every done in 0..i { has_share(db, order_id, parties[done], amounts[done]) }
+
     saved = access.share(db, organizer, order_id, party.member_id)
     share = Share {
       slices: party.slices,
@@ -81,4 +120,54 @@ fn save_shares(edit db: State, organizer: Viewer, order_id: Str, bill: Bill, old
 
     db.shares.put((order_id, party.member_id), Private(party.member_id, share))
   }
+}
+
+// ## What the claims mean
+
+pub spec fn Statement.is_true_to(self, saved: Share, db: State) -> Bool {
+  (@slices, @people, @share) == (saved.slices, saved.people, saved.amount)
+    and @owed.units == saved.cents_owed()
+    and @entries.size == saved.entries.size
+    and every i, entry in saved.entries {
+      line = @entries[i]
+      (line.number, line.kind, line.amount, line.at)
+          == (entry.number, entry.kind, entry.amount, entry.at)
+        and line.by == (db.names.row(entry.organizer_id) else "")
+    }
+}
+
+// Each member who answered has a share, for their and their guests' slices. Those shares add up to
+// the bill, and each is less than a cent from its exact value.
+spec fn is_split(bill: Bill, db: State, order_id: Str) -> Bool {
+  any parties: List<Party> {
+    any amounts: List<Money> {
+      split.are_parties_of(parties, db.slices_by_member(order_id))
+        and amounts.size == parties.size
+        and amounts.sum(amount => amount.units) == bill.pizzas.units + bill.extras.units
+        and every i, party in parties {
+          has_share(db, order_id, party, amounts[i])
+            and split.is_within_a_cent(amounts[i], party, bill, parties)
+        }
+    }
+  }
+}
+
+spec fn has_share(db: State, order_id: Str, party: Party, amount: Money) -> Bool {
+  db.share(order_id, party.member_id) is some(share)
+    and (share.slices, share.people, share.amount) == (party.slices, party.people, amount)
+}
+
+// Every entry is as it was, and so is every share of another order.
+spec fn keeps_the_rest(db: State, before: State, order_id: Str) -> Bool {
+  every key: (Text, Text) {
+    (db.share(key.0, key.1)?.entries else []) == (before.share(key.0, key.1)?.entries else [])
+      and (identical(db.shares.row(key), before.shares.row(key))
+        or (key.0 == order_id and is_revised(db.share(key.0, key.1), before.share(key.0, key.1))))
+  }
+}
+
+spec fn is_revised(after: Share?, before: Share?) -> Bool {
+  share = after else return false
+  was = before else return true
+  share.revision > was.revision or (share.revision == was.revision and share.amount == was.amount)
 }

@@ -84,6 +84,32 @@ pub fn newcomer_is_refused(call: Call, user: User, edit db: State, edit tx: Tx) 
   proof_only(false)
 }
 
+// Nor can a member learn who has paid from how these calls are refused.
+pub fn member_is_refused_the_payments(
+  call: Call,
+  user: User,
+  edit db: State,
+  edit tx: Tx,
+) -> ProofOnly<Bool> fails nothing {
+  claim result
+
+  if user.role != Role.member.rank() { return proof_only(true) }
+  if call is not (:set_bill(_, _)
+      | :payments(_)
+      | :settle(_)
+      | :record(_, _, _)
+      | :remove_entry(_, _, _)) {
+    return proof_only(true)
+  }
+
+  make(call, user, edit db, edit tx) catch refusal {
+    expected = calls.forbidden("Only an organizer can do that.")
+    return proof_only(refusal is calls.CallError(sent) and identical(sent, expected))
+  }
+
+  proof_only(false)
+}
+
 type Outcome = accepted | refused(calls.CallError) | failed(error.Error)
 
 // How the call would end if that answer were saved.

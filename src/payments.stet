@@ -8,6 +8,7 @@ import ./access { Viewer }
 import ./account
 import ./bills { Statement }
 import ./records { Entry, Share }
+import ./roles { Role }
 import ./state { State }
 
 // What an organizer goes by when they record something for a member.
@@ -19,6 +20,19 @@ pub data Collection { payers: List<Payer>, totals: Totals }
 
 // Lists everyone who has a share, unsettled first, and then by name.
 export query list(user: User, db: State, order_id: Text) -> Collection {
+  claim succeeds == (user.role >= Role.organizer.rank())
+  claim if succeeds {
+    every payer in result.payers {
+      db.share(order_id, payer.id) is some(saved) and payer.statement.is_true_to(saved, db)
+    }
+  }
+
+  claim every id: Text {
+    if succeeds and db.share(order_id, id) is not none {
+      any payer in result.payers { payer.id == id }
+    }
+  }
+
   shares = access.shares(db, access.organizer(user), order_id)
   payers = shares.map(((id, share)) => Payer {
     id,
@@ -46,6 +60,14 @@ fn standing(order_id: Str, member_id: Str, share: Share) -> Standing {
 
 // Records a payment of all that the member owes, or a refund of all that they're due.
 export mutation settle(user: User, edit db: State, edit tx: Tx, seen: Seen<Standing>) {
+  spec shown = seen.value
+  claim if may_record(user, old db, seen) and shown.owed != 0 { succeeds }
+  claim if succeeds {
+    kind: EntryKind = if shown.owed > 0 { :payment } else { :refund }
+    has_added(db, old db, shown, kind, shown.owed.abs(), user.id, tx.now)
+      and db.share(shown.order_id, shown.member_id)?.cents_owed() == 0
+  }
+
   (organizer, owed) = (access.organizer(user), seen.value.owed)
   share = unchanged_share(db, organizer, seen)
   if owed == 0 { fail calls.invalid("They're already settled.") }
@@ -62,6 +84,18 @@ export mutation record(
   kind: EntryKind,
   amount: Cash,
 ) {
+  spec shown = seen.value
+  claim if may_record(user, old db, seen) and (kind is :payment or amount <= -shown.owed) {
+    succeeds
+  }
+
+  claim if succeeds { has_added(db, old db, shown, kind, amount, user.id, tx.now) }
+
+  // A refund never leaves someone owing.
+  claim if succeeds and kind is :refund {
+    db.share(shown.order_id, shown.member_id) is some(share) and share.cents_owed() <= 0
+  }
+
   organizer = access.organizer(user)
   share = unchanged_share(db, organizer, seen)
   due = max(-share.owed(), 0)
@@ -74,6 +108,17 @@ export mutation record(
 
 // An entry never changes, so its number is all that the organizer needs to have seen.
 export mutation remove(user: User, edit db: State, order_id: Text, member_id: Text, number: Int) {
+  spec saved = (old db).share(order_id, member_id)
+  claim succeeds
+    == (user.role >= Role.organizer.rank()
+      and (old db).bills.has(order_id)
+      and saved is some(was)
+      and any entry in was.entries { entry.number == number })
+  claim if succeeds and saved is some(was) {
+    db.share(order_id, member_id)?.entries == was.entries.filter(entry => entry.number != number)
+      and db.shares.differs_only_at((old db).shares, (order_id, member_id))
+  }
+
   share = share_of(db, access.organizer(user), order_id, member_id)
   if not share.entries.any(entry => entry.number == number) {
     fail calls.not_found("That entry has already been removed.")
@@ -110,4 +155,35 @@ fn with_entry(share: Share, kind: EntryKind, amount: Money, by: Viewer, at: Mome
 
 fn save(edit db: State, place: Standing, share: Share) {
   db.shares.put((place.order_id, place.member_id), Private(place.member_id, share))
+}
+
+// ## What the claims mean
+
+// It's an organizer, and their screen shows the member's share as it's saved.
+spec fn may_record(user: User, db: State, seen: Seen<Standing>) -> Bool {
+  Standing { order_id, member_id, .. } = seen.value
+  user.role >= Role.organizer.rank()
+    and db.bills.has(order_id)
+    and db.share(order_id, member_id) is some(share)
+    and seen.check_unchanged(standing(order_id, member_id, share)) returns _
+}
+
+// The share was as the screen showed it, and now has that one more entry. No other has changed.
+spec fn has_added(
+  db: State,
+  before: State,
+  shown: Standing,
+  kind: EntryKind,
+  amount: Money,
+  organizer_id: Str,
+  at: Moment,
+) -> Bool {
+  before.share(shown.order_id, shown.member_id) is some(was)
+    and (was.revision, was.cents_owed()) == (shown.revision, shown.owed.units)
+    and db.share(shown.order_id, shown.member_id) is some(share)
+    and share.entries.last() is some(entry)
+    and share.entries == was.entries + [entry]
+    and (entry.kind, entry.amount, entry.at) == (kind, amount, at)
+    and entry.organizer_id == organizer_id
+    and db.shares.differs_only_at(before.shares, (shown.order_id, shown.member_id))
 }

@@ -41,5 +41,16 @@ pub data Share { slices: Int, people: Int, amount: Money, entries: List<Entry>, 
 
 // This is below zero if the member gets money back.
 pub fn Share.owed(self) -> Money {
+  claim result.units == @cents_owed()
+
   @amount + @entries.sum(entry => if entry.kind is :refund { entry.amount } else { -entry.amount })
+}
+
+// The share, less the payments, plus the refunds.
+pub spec fn Share.cents_owed(self) -> Int {
+  @amount.units - @cents_in(:payment) + @cents_in(:refund)
+}
+
+spec fn Share.cents_in(self, kind: EntryKind) -> Int {
+  @entries.sum(entry => if entry.kind == kind { entry.amount.units } else { 0 })
 }

@@ -10,8 +10,16 @@ pub data Party { member_id: Text, slices: Int, people: Int } where slices >= 1 a
 // Groups the answers, each of which is a member's id and some slices. `oldest_first` has the id of
 // every account, and the parties come in that order.
 pub fn into_parties(answers: [(Text, Int)], oldest_first: [Text]) -> List<Party> {
+  claim are_parties_of(result, answers)
+
   var by_member = Map<Text, Party>()
-  for (member_id, slices) in answers {
+  for at, (member_id, slices) in answers {
+    invariant every id, party in by_member { party.member_id == id }
+    invariant every id: Text {
+      (by_member.get(id)?.slices else 0) == slices_of(id, answers[..at])
+        and (by_member.get(id)?.people else 0) == answers[..at].count(it => it.0 == id)
+    }
+
     so_far = by_member.get(member_id)
     party = Party {
       member_id,
@@ -58,6 +66,22 @@ pub fn shares(bill: Bill, parties: [Party]) -> List<Money> {
   }
 
   amounts
+}
+
+// Each member who gave an answer has one party, with all of their slices and people.
+pub spec fn are_parties_of(parties: [Party], answers: [(Text, Int)]) -> Bool {
+  parties.all_distinct(party => party.member_id)
+    and every party in parties {
+      party.slices == slices_of(party.member_id, answers)
+        and party.people == answers.count(it => it.0 == party.member_id)
+    }
+    and every answer in answers {
+      any party in parties { party.member_id == answer.0 }
+    }
+}
+
+spec fn slices_of(member_id: Str, answers: [(Text, Int)]) -> Int {
+  answers.sum(it => if it.0 == member_id { it.1 } else { 0 })
 }
 
 // The exact share is pizzas × their slices ÷ all slices + extras × their people ÷ all people. Both

@@ -97,6 +97,12 @@ pub State is saved_state.Stored {
       tx.keeps_rule("a share changes only when the bill does", leaves_shares(before, after))
     proved require kept_shares
 
+    kept_revisions = tx.keeps_rule(
+      "a share's revision goes up when it or its entries change",
+      counts_revisions(before, after),
+    )
+    proved require kept_revisions
+
     kept_open = tx.keeps_rule(
       "an open order has no bill",
       after.bills.all_changes(before.bills, (id, _, _) => after.closings.has(id)),
@@ -190,6 +196,19 @@ fn leaves_shares(before: State, after: State) -> Bool {
   })
 }
 
+// This is how a screen that's behind is noticed, even if a change has been undone since.
+fn counts_revisions(before: State, after: State) -> Bool {
+  after.shares.all_changes(before.shares, (key, old_row, new_row) => {
+    (some(old_stored), some(stored)) = (old_row, new_row) else return true
+    if old_stored.owner != key.1 { return true }  // `leaves_shares` lets no such row be saved.
+    (was, share) = (opened(old_stored), opened(stored))
+    share.revision > was.revision
+      or (share.revision == was.revision
+        and share.amount == was.amount
+        and share.entries == was.entries)
+  })
+}
+
 // A share can't change without its bill, so this only adds up those of a bill that has changed.
 fn shares_add_up(before: State, after: State) -> Bool {
   after.bills.all_changes(before.bills, (id, _, new_bill) => {
@@ -248,6 +267,19 @@ pub spec fn State.answer(self, order_id: Str, eater_id: Str) -> Answer? {
 pub spec fn State.share(self, order_id: Str, member_id: Str) -> Share? {
   stored = try @shares.row((order_id, member_id))
   stored.read(private_rows.read_as(member_id))
+}
+
+// For each of an order's answers, the id of the member who gave it, and its slices.
+pub spec fn State.slices_by_member(self, order_id: Str) -> [(Text, Int)] {
+  @answers.all()
+    .under(order_id)
+    .to_list()
+    .map(
+      ((_, stored)) => (
+        stored.owner,
+        stored.read(private_rows.read_as(stored.owner))?.choice.slices else 0,
+      )
+    )
 }
 
 pub spec fn State.slices_asked(self, order_id: Str, eater_id: Str) -> Int {

@@ -139,12 +139,18 @@ test "every answer belongs to an order" {
   expect not is_allowed("olga", db => db.orders.remove("open"))
 }
 
-fn share_of(amount: Money, entries: List<Entry> = []) -> Share {
-  Share { slices: 2, people: 1, amount, entries, revision: 1 }
+fn share_of(amount: Money, revision: Int, entries: List<Entry> = []) -> Share {
+  Share { slices: 2, people: 1, amount, entries, revision }
+}
+
+fn pay_in_full(edit db: State, revision: Int) {
+  paid = Entry { number: 2, kind: :payment, amount: 10, organizer_id: "olga", at: Moment.epoch() }
+  db.shares.put(("closed", "ann"), Private("ann", share_of(10.00, revision, [paid])))
 }
 
 fn put_share(edit db: State, order_id: Str, member_id: Str, amount: Money) {
-  db.shares.put((order_id, member_id), Private(member_id, share_of(amount)))
+  revision = (db.shares.get((order_id, member_id)).map(it => opened(it).revision) else 0) + 1
+  db.shares.put((order_id, member_id), Private(member_id, share_of(amount, revision)))
 }
 
 fn charge_ann(edit db: State, order_id: Str, pizzas: Amount, share: Money) {
@@ -166,9 +172,21 @@ test "only an organizer changes a bill, a share or an entry" {
     db.bills.put("closed", Bill { pizzas: 9.00, extras: 1.00, how_to_pay: "To Ann" })
   })
 
-  paid = Entry { number: 1, kind: :payment, amount: 10, organizer_id: "olga", at: Moment.epoch() }
-  expect may == is_allowed_on(billed_state(), user_id, db => {
-    db.shares.put(("closed", "ann"), Private("ann", share_of(10.00, [paid])))
+  expect is_allowed_on(billed_state(), user_id, db => pay_in_full(edit db, 2)) == may
+}
+
+test "a share's revision goes up when it or its entries change" {
+  revision = each(0, 1)
+  expect not is_allowed_on(billed_state(), "olga", db => pay_in_full(edit db, revision))
+  expect not is_allowed_on(billed_state(), "olga", db => {
+    charge_ann(edit db, "closed", 4.00, 5.00)
+    db.shares.put(("closed", "ann"), Private("ann", share_of(5.00, revision)))
+  })
+}
+
+test "a share belongs to the member whom it's saved under" {
+  expect not is_allowed_on(billed_state(), "olga", db => {
+    db.shares.put(("closed", "ann"), Private("bo", share_of(10.00, 2)))
   })
 }
 

@@ -94,7 +94,12 @@ view RowButtons(row: Row, on.open) {
         {@words}
       </button>
     }
-    <button class="ghost icon end" aria-label="Entries: {row.email}" title="Another amount, and entries" on.click={on.open()}>
+    <button
+      class="ghost icon end"
+      aria-label="Entries: {row.email}"
+      title="Another amount, and entries"
+      on.click={on.open()}
+    >
       <Icon name={icons.ellipsis}/>
     </button>
   </div>
