@@ -48,7 +48,7 @@
 - An answer is saved with just its ticks that are on the menu at the time, and is refused if none are.
 - The form offers a member's last answer, if it's to one of the 20 newest orders. Nothing is ordered
   until they send it.
-- An organizer's unsent form for an order, and the lines that they've ticked on a ticket, are kept in their browser.
+- An organizer's unsent order or bill, and the lines that they've ticked on a ticket, are kept in their browser.
   Slices and ticks that a member hasn't sent may be lost at a reload.
 - If the pizzas or the totals change while the organizer confirms, the order stays open and they're told.
 - An order with no answers can't be closed, and the pizzeria's ticket only appears once it is closed.

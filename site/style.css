@@ -35,6 +35,14 @@ hgroup .badge { flex-shrink: 1; white-space: normal }
 .order .stats > div { border: 0; padding-top: 0 }
 .order .payments .stats { grid-template-columns: repeat(2, 1fr) }
 .payments strong, .payments .detail, .payer { overflow-wrap: anywhere }
+.payer-buttons { flex-wrap: nowrap }
+
+/* On a phone, all four tabs fit, and a member's buttons are large enough to tap. */
+@media (width < 30rem) {
+  .order [role=tablist]:has(> :nth-child(4)) { gap: 0; justify-content: space-between }
+  .payer-buttons > button { min-height: 2.75rem; min-width: 2.75rem }
+  .payer-buttons > button:not(.icon) { flex: 1 }
+}
 
 .note {
   max-width: none;

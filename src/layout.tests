@@ -41,6 +41,20 @@ test "a double tap on a phone collects from one member" {
   })
 }
 
+test "a member's buttons are in sight beside the bill, on a tablet or a laptop" {
+  set_time_limit(2m)
+  play(() => {
+    night = billed_night()
+    night.record("Bo", :payment, 99.00)
+    tab = night.olga.open_tab("{night.path()}?show=payments")
+    for width in [600, 900, 1024, 1100, 1280] {
+      tab.resize(width, 800)
+      button = tab.bounding_box("Entries: bo@example.com")
+      expect button.x + button.width <= F64(width)
+    }
+  })
+}
+
 fn too_wide(tab: BrowserTab, addresses: [Text]) -> List<Text> {
   addresses.filter(address => {
     tab.visit(address)
@@ -84,6 +98,8 @@ test "every screen fits a phone when each text is as long as it can be" {
     seen = Seen.of(payer_named(olga, id, "W".repeat(100)).standing)
     olga.send(Server.payments.record(seen, :payment, 99_999.99))
     expect while_open + once_closed + too_wide(tab, ["/", order, "{order}?show=payments"]) == []
+    button = tab.bounding_box("Entries: olga@example.com")
+    expect button.x + button.width <= 390.0
     tab.click("Entries: olga@example.com")
     expect not tab.overflows_horizontally(css("dialog.payer"))
   })

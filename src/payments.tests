@@ -2,8 +2,8 @@ import tasks
 import test_tabs { BrowserTab, css }
 import server/scenarios { becomes_true, kill, start, wait }
 import ./club {
-  Night, ask, billed_night, busy_night, close_order, organizer, payer_named, removal, set_bill,
-  start_order,
+  Night, ask, billed_night, busy_night, close_order, member, organizer, payer_named, removal,
+  set_bill, start_order,
 }
 import ./main { play }
 import ./account
@@ -298,5 +298,22 @@ test "rows tell like names apart, a disabled member keeps theirs, and members ge
 
     ann = open_payments(night.ann, night)
     expect ann.count(css(".payments")) == 0 and not ann.is_visible("Payments")
+  })
+}
+
+test "in a large club, the totals cover every page, and a search finds anyone" with test_tabs {
+  play(() => {
+    olga = organizer()
+    id = start_order(olga)
+    for n in 10..40 { ask(member("m{n}"), id, 1, ["Ham"]) }
+    close_order(olga, id)
+    set_bill(olga, id, 60.00, 0.00)
+
+    tab = olga.open_tab("/orders/{id}?show=payments")
+    tab.click("Collect 2.00: m10@example.com")
+    expect on_screen(tab)[..4] == ["58.00", "0.00", "m11", "Owes 2.00"]
+    expect not tab.is_visible("Settled")
+    tab.type("Find someone", "m10@")
+    expect becomes_true(2s, () => on_screen(tab) == ["58.00", "0.00", "m10", "Settled"])
   })
 }

@@ -77,6 +77,23 @@ test "an order's form forgets what was typed at Never mind" {
   })
 }
 
+test "a bill that's being typed outlasts a reload, but not Cancel" {
+  play(() => {
+    night = busy_night()
+    close_order(night.olga, night.id)
+    tab = night.olga.open_tab(night.path())
+    tab.click("Enter the bill")
+    tab.type("Pizzas", "30")
+    tab.type("How to pay (optional)", "Cash to Olga")
+    tab.reload()
+    tab.click("Enter the bill")
+    expect tab.value("Pizzas") == "30" and tab.value("How to pay (optional)") == "Cash to Olga"
+    tab.click("Cancel")
+    tab.click("Enter the bill")
+    expect tab.value("Pizzas") == ""
+  })
+}
+
 test "the lines that have been read to the pizzeria stay ticked, on that ticket alone" {
   play(() => {
     night = busy_night()

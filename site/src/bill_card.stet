@@ -1,4 +1,5 @@
 // A closed order's bill, with the viewer's own share of it.
+import drafts
 import editing { Draft }
 import widgets/dialog { Dialog }
 import ../../src/bills { BillPage, Statement }
@@ -75,6 +76,7 @@ view BillDialog(order_id: Text, saved: Bill?, on.close) {
       }
     >
       <h2>"What did it come to?"</h2>
+      <drafts.Autosave name="bill"/>
       <Field label="Pizzas" inputmode="decimal" value={edit @draft.pizzas} required/>
       <Field
         label="Extras (delivery and tip)"
@@ -90,7 +92,15 @@ view BillDialog(order_id: Text, saved: Bill?, on.close) {
       }
       <footer>
         <button class="primary">"Save the bill"</button>
-        <button type="button" on.click={on.close()}>"Cancel"</button>
+        <button
+          type="button"
+          on.click={
+            form.reset()
+            on.close()
+          }
+        >
+          "Cancel"
+        </button>
       </footer>
     </form>
   </Dialog>

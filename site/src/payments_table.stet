@@ -55,7 +55,7 @@ view PayerTable(rows: List<Row>) {
   var open_id: Text? = none
 
   if rows.size > 10 { <data_table.Search table={@table} label="Find someone"/> }
-  <data_table.Table table={@table} label="Who has paid">
+  <data_table.Table table={@table} label="Who has paid" class="in-pane">
     view cell(row, field) {
       statement = row.payer.statement
       match field {
@@ -85,7 +85,7 @@ view RowButtons(row: Row, on.open) {
   live owed = row.payer.standing.owed
   live words = if @owed > 0 { "Collect {@owed}" } else { "Hand back {-@owed}" }
 
-  <div class="row">
+  <div class="row payer-buttons">
     if @owed != 0 {
       <button
         aria-label="{@words}: {row.email}"
