@@ -55,14 +55,14 @@ test "only organizers can tell what a member's email address is" with scenarios 
 
 // The pizzas follow from everyone's ticks, so someone who adds a guest to an open order can learn
 // something from how they change. That's the price of showing them early, as NOTES.md says.
-test "a member can't read someone else's ticks while an order is open" with scenarios {
+test "a member isn't sent someone else's ticks while an order is open" with scenarios {
   set_time_limit(5m)
   two_worlds.run(play, worlds => { _ = tick_secretly(edit worlds) }, except: [
     "POST /_calls/answers/add_guest",
   ])
 }
 
-test "a member can't read someone else's ticks once it's closed" with scenarios {
+test "a member isn't sent someone else's ticks once it's closed" with scenarios {
   set_time_limit(5m)
   two_worlds.run(play, worlds => close_order(signed_in("admin"), tick_secretly(edit worlds)))
 }

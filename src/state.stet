@@ -17,7 +17,7 @@ pub type State {
   pub orders: store.Table<Text, Order> = store.Table(),
 
   // By order id and eater id, which is a member's own or one that's made up for a guest. What
-  // someone won't eat can tell of their health or their faith, so these are private.
+  // someone won't eat can tell of their health or their faith, so these aren't sent to others.
   pub answers: store.Table<(Text, Text), Private<Answer>> = store.Table(),
 
   // By order id. An order is open until it has a row here.
