@@ -3,16 +3,18 @@ import server/access_test { Customer }
 import server/request_search
 import server/scenarios { TestClient, anonymous }
 import server/two_worlds
+import ../share/money { EntryKind }
 import ./account { joined, signed_in }
 import ./club {
   ask, billed_night, bring, give_seconds, call_off, close_order, eater_named, first_choice, member,
-  payer_named, set_bill, set_toppings, start_order,
+  payer_named, removal, set_bill, set_toppings, start_order,
 }
 import ./main { play }
 import ./people { invited }
 import ./setup { Setup }
 import ./state { game_night }
 import ./answers
+import ./debts
 import ./organizing
 import ./payments
 
@@ -34,7 +36,20 @@ test "each route keeps users apart" with scenarios {
 // This sends generated calls as each kind of person, and fails on a broken rule or a panic.
 test "no call breaks a rule" (seed: request_search.Seed) with scenarios {
   set_time_limit(10m)
-  request_search.run(play, seed, set_up_users)
+  request_search.run(play, seed, set_up_with_typed_entries)
+}
+
+// The search can't make up a typed entry or its removal, but it can vary these.
+fn set_up_with_typed_entries(name: Str) -> Customer {
+  (customer, admin) = (set_up_users(name), signed_in("admin"))
+  order_id = copy admin.send(Server.debts.list()).club[0].order.id
+  for kind in [EntryKind.refund, EntryKind.payment] {
+    seen = Seen.of(payer_named(admin, order_id, name).standing)
+    admin.send(Server.payments.record(seen, kind, 1.00))
+  }
+
+  admin.send(removal(admin, order_id, name))
+  customer
 }
 
 // The first test lets a `:shared` route send anything. This one plays a scene twice, changing only
