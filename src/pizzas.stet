@@ -4,6 +4,12 @@ import ./halves { Half, Want, are_each_best, has_each_once, can_be_served, slice
 
 pub data Pizza { left: Half, right: Half }
 
+pub type WhichHalf = left | right
+
+pub fn Pizza.half(self, which: WhichHalf) -> edit Half {
+  if which is :left { @left } else { @right }
+}
+
 pub fn Pizza.slices_for(self, eater_id: Str) -> Int {
   @left.slices_for(eater_id) + @right.slices_for(eater_id)
 }
