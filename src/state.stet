@@ -10,6 +10,7 @@ import ./halves { Half }
 import ./pizzas { Pizza }
 import ./records { Answer, Bill, Closing, Name, Order, Share }
 import ./roles { Role }
+import ./spares { LateSlice }
 
 pub type State {
   // By user id. Show these to others, and not email addresses.
@@ -22,6 +23,10 @@ pub type State {
 
   // By order id. An order is open until it has a row here.
   pub closings: store.Table<Text, Closing> = store.Table(),
+
+  // By order id, in the order that they were taken. They aren't answers, so they change nothing
+  // that was fixed at closing, and no later form is filled in from them.
+  pub late_slices: store.Table<Text, List<LateSlice>> = store.Table(),
   pub bills: store.Table<Text, Bill> = store.Table(),  // by order id
 
   // By order id and member id. They're saved with the bill, so that not even a new way of splitting
@@ -65,7 +70,8 @@ pub State is saved_state.Stored {
   // nothing is saved.
   fn rules(before: State, after: State, edit tx: Tx) {
     // A new table won't compile until it's listed here, as a reminder to give it rules.
-    State { names: _, orders: _, answers: _, closings: _, bills: _, shares: _ } = after
+    State { names: _, orders: _, answers: _, closings: _, late_slices: _, bills: _, shares: _ } =
+      after
 
     tx.guard_rule(
       "only an organizer can set someone else's name",
@@ -86,6 +92,18 @@ pub State is saved_state.Stored {
 
     kept_closed = tx.keeps_rule("a closed order never changes", leaves_closed_orders(before, after))
     proved require kept_closed
+
+    kept_late = tx.keeps_rule(
+      "only you take or put back your spare slices",
+      may_change_late_slices(before, after, tx),
+    )
+    proved require kept_late
+
+    kept_billed = tx.keeps_rule(
+      "no spare slice is taken or put back once there's a bill",
+      after.late_slices.all_changes(before.late_slices, (id, _, _) => not after.bills.has(id)),
+    )
+    proved require kept_billed
 
     kept_bills = tx.keeps_rule(
       "only an organizer changes a bill, a share or an entry",
@@ -113,6 +131,11 @@ pub State is saved_state.Stored {
     tx.guard_rule(
       "an order closes with exactly the slices that were asked for",
       closes_in_full(before, after),
+    )
+
+    tx.guard_rule(
+      "a spare slice goes to one latecomer at most",
+      after.late_slices.all_changes(before.late_slices, (id, _, _) => after.could_spare(id)),
     )
 
     // Each change keeps the rows valid by itself, without the help of the guards above.
@@ -170,6 +193,14 @@ fn leaves_closed_orders(before: State, after: State) -> Bool {
       (id, old_order, _) => old_order is none or not after.closings.has(id),
     )
     and after.answers.all_changes(before.answers, (key, _, _) => not after.closings.has(key.0))
+}
+
+fn may_change_late_slices(before: State, after: State, tx: Tx) -> Bool {
+  after.late_slices.all_changes(before.late_slices, (_, old_row, new_row) => {
+    is_by(tx, :member)
+      and (old_row else []).filter(slice => slice.member_id != tx.user_id)
+        == (new_row else []).filter(slice => slice.member_id != tx.user_id)
+  })
 }
 
 fn leaves_nobody_out(before: State, after: State) -> Bool {
@@ -235,6 +266,18 @@ fn State.has_valid_rows(self) -> Bool {
   @answers.all().keys().all(key => @orders.has(key.0))
     and @orders.all().keys().all(id => @can_all_eat(id))
     and @closings.all().keys().all(id => @passes_audit(id))
+    and @late_slices.all().keys().all(id => @could_spare(id))
+}
+
+// The order's late slices were spare at its closing, and went to people with no answer in it.
+fn State.could_spare(self, order_id: Str) -> Bool {
+  late = @late_slices.get(order_id) else return true
+  closing = @closings.get(order_id) else return false
+  order = @orders.get(order_id) else return false
+  late.all(slice => {
+    slice.fits(closing.pizzas, late, order.details.menu.slices_per_pizza / 2)
+      and not @answers.has((order_id, slice.member_id))
+  })
 }
 
 fn State.can_all_eat(self, order_id: Str) -> Bool {

@@ -4,7 +4,7 @@ import time
 import ../share/menu { Menu, Topping }
 import ../share/money { Amount, Money }
 import ./halves { Half }
-import ./pizzas { Pizza }
+import ./pizzas { Pizza, WhichHalf }
 import ./records { Details, Entry }
 
 pub fn game_night(toppings: List<Topping> = ["Cheese", "Ham", "Olive"]) -> Details {
@@ -211,6 +211,50 @@ test "a share changes only when the bill does" {
   })
 }
 
+// Ann has two of the four slices on the left of the closed order's one box.
+fn late(member_ids: [Text], half: WhichHalf = :left, box_number: Int = 1) -> List<LateSlice> {
+  member_ids.map(member_id => LateSlice { member_id, box_number, half })
+}
+
+fn with_dee_late() -> State {
+  var sample = sample_state()
+  sample.late_slices.put("closed", late(["dee"]))
+  sample
+}
+
+test "only you take or put back your spare slices" {
+  (sample, other) = (with_dee_late(), each("eve", "olga"))
+  expect is_allowed_on(sample, other, db => db.late_slices.put("closed", late(["dee", other])))
+  expect is_allowed_on(sample, "dee", db => db.late_slices.remove("closed"))
+  expect not is_allowed_on(sample, other, db => db.late_slices.remove("closed"))
+  for changed in [late([]), late([other]), late(["dee", "dee"]), late(["dee"], half: :right)] {
+    expect not is_allowed_on(sample, other, db => db.late_slices.put("closed", changed))
+  }
+
+  expect not is_allowed("mal", db => db.late_slices.put("closed", late(["mal"])))
+}
+
+test "a spare slice goes to one latecomer at most" {
+  sample = with_dee_late()
+  expect not is_allowed_on(sample, "eve", db => db.late_slices.put("closed", late([
+    "dee", "eve", "eve",
+  ])))
+  expect not is_allowed("ann", db => db.late_slices.put("closed", late(["ann"])))
+  expect not is_allowed("dee", db => db.late_slices.put(each("open", "missing"), late(["dee"])))
+  expect not is_allowed(
+    "dee",
+    db => db.late_slices.put("closed", late(["dee"], box_number: each(0, 2))),
+  )
+}
+
+test "no spare slice is taken or put back once there's a bill" {
+  var billed = with_dee_late()
+  charge_ann(edit billed, "closed", 9.00, 10.00)
+  changed = each(late([]), late(["dee", "dee"]))
+  expect is_allowed_on(with_dee_late(), "dee", db => db.late_slices.put("closed", changed))
+  expect not is_allowed_on(billed, "dee", db => db.late_slices.put("closed", changed))
+}
+
 fn can_start_after(make_edit: fn(edit State)) -> Bool {
   var saved = sample_state()
   make_edit(edit saved)
@@ -224,4 +268,6 @@ test "the server only starts on valid rows" {
     db => db.answers.put((each("missing", "closed"), "bo"), answer_by("bo"))
   )
   expect not can_start_after(db => db.closings.put("closed", closing_with("Olive", ["ann", "ann"])))
+  expect can_start_after(db => db.late_slices.put("closed", late(["dee", "eve"])))
+  expect not can_start_after(db => db.late_slices.put("closed", late(["dee", "eve", "eve"])))
 }
