@@ -12,6 +12,7 @@ import ./halves { Want, can_be_served, has_each_once, slices_wanted }
 import ./pizzas { Pizza }
 import ./records { Answer, Bill, Closing, Order, Share }
 import ./roles { Role }
+import ./spares { LateSlice }
 import ./state { State }
 
 // A caller who has been let in. Only this module can make one, so a query can't skip the test.
@@ -80,13 +81,13 @@ table may(action: AnswerAction, is_owner: Bool, is_organizer: Bool) -> Bool {
   _                      | _    | _    => false
 }
 
-// What one viewer may know of an answer.
+// What one viewer may know of an answer, or of a latecomer.
 pub data Eater {
   key id: Text,
   name: Text,
   host: Text?,  // For a guest, this names the member who brought them.
   slices: Int,
-  choice: Choice?,  // This is none if the viewer may not read their ticks.
+  choice: Choice?,  // This is none if the viewer may not read their ticks, or they came late.
   is_mine: Bool,
   may_remove: Bool,
 }
@@ -145,6 +146,30 @@ pub fn eater_to(action: AnswerAction, db: State, viewer: Viewer, order_id: Str, 
   }
 
   show_answer(db, viewer, id, stored)
+}
+
+// ## Latecomers
+// Every member may see who has taken which spare slices.
+
+// The order has closed with no answer of the viewer's own. Their guests' don't count.
+pub fn has_missed(db: State, viewer: Viewer, order_id: Str) -> Bool {
+  db.closings.has(order_id) and not db.answers.has((order_id, viewer.id))
+}
+
+pub fn late_slices(db: State, _viewer: Viewer, order_id: Str) -> List<LateSlice> {
+  db.late_slices.get(order_id) else []
+}
+
+pub fn latecomers(db: State, viewer: Viewer, order_id: Str) -> List<Eater> {
+  spares.holders(late_slices(db, viewer, order_id)).map(((id, slices)) => Eater {
+    id,
+    name: account.name_of(db, id),
+    host: none,
+    slices,
+    choice: none,
+    is_mine: id == viewer.id,
+    may_remove: false,
+  })
 }
 
 // ## Pizzas

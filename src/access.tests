@@ -7,7 +7,7 @@ import ../share/money { EntryKind }
 import ./account { joined, signed_in }
 import ./club {
   ask, billed_night, bring, give_seconds, call_off, close_order, eater_named, first_choice, member,
-  payer_named, removal, set_bill, set_toppings, start_order,
+  payer_named, put_back, removal, set_bill, set_toppings, start_order, take_slice,
 }
 import ./main { play }
 import ./people { invited }
@@ -28,6 +28,7 @@ test "each route keeps users apart" with scenarios {
     :shared("/_calls/orders/*"),
     :shared("/_calls/overview/list"),
     :shared_input("/_calls/answers/*", "order_id"),
+    :shared_input("/_calls/latecomers/*", "order_id"),
     :shared_input("/_calls/bills/one", "order_id"),
     :shared_input("/_calls/answers/change_guest", "name"),  // Two guests may have the same name.
   ])
@@ -152,6 +153,15 @@ const only_for_members = """
   /_calls/* except /_calls/account/* /_calls/reset/* /_calls/session /_calls/sign_out
   """
 
+// It leaves slices both to take and to put back.
+fn come_late(user: TestClient, clerk: TestClient) {
+  id = start_order(clerk)
+  ask(clerk, id, 1, ["Ham"])
+  close_order(clerk, id)
+  for _ in 0..3 { take_slice(user, id, 1, "Ham") }
+  put_back(user, id, 1, "Ham")
+}
+
 // This is called for each of two users, on one server.
 fn set_up_users(name: Str) -> Customer {
   (user, signed_out, admin) = (member(name), joined("old-{name}"), signed_in("admin"))
@@ -163,6 +173,7 @@ fn set_up_users(name: Str) -> Customer {
   ask(user, closed_id, 1, ["Ham"])
   close_order(clerk, closed_id)
   call_off(clerk, start_order(clerk))
+  come_late(user, clerk)
   set_toppings(clerk, order_id, ["Cheese", "Ham"])
   ask(leaver, order_id, 2, ["Ham"])
   answer_with_a_guest(user, order_id, "guest-{name}")

@@ -9,7 +9,7 @@ import ./roles { Role }
 import ./state { State }
 
 // An open order is planned again each time that it's shown, which this keeps quick.
-const max_eaters = 200
+pub const max_eaters = 200
 
 // It's from a member, to an open order, and ticks something on that order's menu.
 spec fn is_valid(choice: Choice, user: User, db: State, order_id: Str) -> Bool {

@@ -13,6 +13,7 @@ import ./orders
 import ./closing
 import ./bills { Statement }
 import ./payments { Payer, Standing }
+import ./latecomers
 import ./records { Bill }
 
 pub fn member(name: Str) -> TestClient { invited(name).0 }
@@ -79,6 +80,14 @@ pub fn busy_night() -> Night {
 }
 
 pub fn Night.path(self) -> Text { "/orders/{@id}" }
+
+pub fn take_slice(who: TestClient, order_id: Str, box_number: Int, topping: Str) {
+  who.send(Server.latecomers.take_slice(order_id, box_number, topping))
+}
+
+pub fn put_back(who: TestClient, order_id: Str, box_number: Int, topping: Str) {
+  who.send(Server.latecomers.put_back(order_id, box_number, topping))
+}
 
 // Enters or corrects a bill.
 pub fn set_bill(by: TestClient, id: Str, pizzas: Amount, extras: Amount, how_to_pay: Str = "") {

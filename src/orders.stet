@@ -10,6 +10,7 @@ import ./halves { Half }
 import ./pizzas { Pizza }
 import ./records { Details, Order }
 import ./roles { Role }
+import ./spares
 import ./state { State }
 
 // What an organizer agrees to by closing an order.
@@ -27,6 +28,7 @@ pub data OrderPage {
   boxes: List<PizzaBox>,
   usual: Choice?,
   may_organize: Bool,
+  has_missed: Bool,  // It has closed with no answer of the viewer's own.
 }
 
 export query one(user: User, db: State, id: Text) -> OrderPage {
@@ -44,8 +46,9 @@ pub inline fn page(db: State, viewer: Viewer, id: Str) -> OrderPage {
 
   Order { organizer_id, details } = access.order(db, viewer, id)
   closing = access.closing(db, viewer, id)
-  eaters = access.eaters(db, viewer, id)
-  packed = boxed(access.pizzas_of(db, viewer, id), details.menu, eaters)
+  eaters = access.eaters(db, viewer, id) + access.latecomers(db, viewer, id)
+  served = spares.hand_out(access.pizzas_of(db, viewer, id), access.late_slices(db, viewer, id))
+  packed = boxed(served, details.menu, eaters)
   prove if db.is_valid() {
     eaters.sum(eater => eater.slices)
       == packed.sum(box => box.left.taken.size + box.right.taken.size)
@@ -63,6 +66,7 @@ pub inline fn page(db: State, viewer: Viewer, id: Str) -> OrderPage {
     boxes: packed,
     usual: usual_choice(db, viewer, details.menu),
     may_organize: viewer.is_organizer and closing is none,
+    has_missed: access.has_missed(db, viewer, id),
   }
 }
 
@@ -114,7 +118,7 @@ inline fn labeled(half: Half, menu: Menu, labels: Map<Text, Slice>) -> Side {
   claim every id: Text { result.slices_for(id) == half.slices_for(id) }
   claim every slice in result.taken { labels.get(slice.eater_id) == slice }
 
-  taken = half.eater_ids.map(id => labels.get(id) else panic("every eater has an answer"))
+  taken = half.eater_ids.map(id => labels.get(id) else panic("every eater is listed"))
   Side { topping: half.topping, spare: menu.slices_per_pizza / 2 - taken.size, taken }
 }
 

@@ -11,6 +11,7 @@ import ./answers { Guest }
 import ./bills
 import ./closing
 import ./debts
+import ./latecomers
 import ./orders { Summary }
 import ./organizing
 import ./overview
@@ -34,6 +35,8 @@ pub type Call =
   | update(id: Text, change: Edit<Setup>)
   | cancel(seen: Seen<Summary>)
   | close(seen: Seen<Summary>)
+  | take_slice(order_id: Text, box_number: Int, topping: Text)
+  | put_back(order_id: Text, box_number: Int, topping: Text)
   | bill(order_id: Text)
   | set_bill(order_id: Text, change: Edit<Bill?>)
   | payments(order_id: Text)
@@ -57,6 +60,10 @@ fn make(call: Call, user: User, edit db: State, edit tx: Tx) {
     :update(id, change) => _ = organizing.update(user, edit db, edit tx, id, change)
     :cancel(seen) => organizing.cancel(user, edit db, seen)
     :close(seen) => closing.close(user, edit db, edit tx, seen)
+    :take_slice(order_id, box_number, topping) =>
+      latecomers.take_slice(user, edit db, order_id, box_number, topping)
+    :put_back(order_id, box_number, topping) =>
+      latecomers.put_back(user, edit db, order_id, box_number, topping)
     :bill(order_id) => _ = bills.one(user, db, order_id)
     :set_bill(order_id, change) => _ = bills.set(user, edit db, edit tx, order_id, change)
     :payments(order_id) => _ = payments.list(user, db, order_id)

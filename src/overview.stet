@@ -41,6 +41,6 @@ fn card(db: State, viewer: Viewer, id: Str) -> OrderCard {
     date: order.details.date,
     summary: order.summary,
     first_boxes: order.boxes[..min(order.boxes.size, boxes_on_a_card)],
-    my_slices: access.eater(db, viewer, id, viewer.id)?.slices,
+    my_slices: order.eaters.first_where(eater => eater.id == viewer.id)?.slices,
   }
 }

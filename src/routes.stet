@@ -7,6 +7,7 @@ import ./answers
 import ./bills
 import ./closing
 import ./debts
+import ./latecomers
 import ./orders
 import ./organizing
 import ./overview
@@ -29,6 +30,7 @@ pub fn add(edit router: backend.Router) {
   bills.add_routes(edit router)
   closing.add_routes(edit router)
   debts.add_routes(edit router)
+  latecomers.add_routes(edit router)
   orders.add_routes(edit router)
   organizing.add_routes(edit router)
   overview.add_routes(edit router)

@@ -1,0 +1,186 @@
+import tasks
+import server/scenarios { TestClient, anonymous, kill, start }
+import ../share/boxes { Side }
+import ./account { joined }
+import ./club {
+  Night, ask, bring, busy_night, close_order, member, organizer, set_bill, start_order,
+}
+import ./main { play }
+import ./orders { OrderPage }
+import ./organizing
+import ./overview
+import ./setup { Setup }
+import ./state { game_night }
+
+with scenarios
+
+const run_out = "That box has no spare slice of that topping left."
+const not_yours = "You have no such slice to put back."
+const in_time = "You answered in time, so your slices stay as they were ordered."
+const billed = "The bill has been split, so slices can't be taken or put back any more."
+
+// Box 1 is a whole ham with 2 slices spare, and box 2 is a whole olive with 4.
+fn closed_night() -> Night {
+  night = busy_night()
+  close_order(night.olga, night.id)
+  night
+}
+
+// Dee takes one ham and two olive.
+fn dee_comes_late(night: Night) -> TestClient {
+  dee = member("Dee")
+  club.take_slice(dee, night.id, 1, "Ham")
+  for _ in 0..2 { club.take_slice(dee, night.id, 2, "Olive") }
+  dee
+}
+
+fn as_seen(night: Night) -> OrderPage { night.ann.send(Server.orders.one(night.id)) }
+
+// The people, the slices and the spare ones.
+fn totals(night: Night) -> (Int, Int, Int) {
+  summary = as_seen(night).summary
+  (summary.people, summary.slices, summary.spare)
+}
+
+fn names_on(side: Side) -> Text { side.taken.map(slice => slice.name).join(" ") }
+
+fn halves(night: Night) -> List<Text> {
+  as_seen(night).boxes.flat_map(box => [names_on(box.left), names_on(box.right)])
+}
+
+test "a latecomer's slices are in the boxes and the totals, even after a restart" {
+  play(() => {
+    night = closed_night()
+    dee = dee_comes_late(night)
+    expect halves(night) == ["Ann Ann Ann Ann", "Ann Bo Dee", "Cy Cy Bo Bo", "Dee Dee"]
+    expect totals(night) == (4, 13, 3)
+    expect as_seen(night).summary.pizzas == ["Whole Ham", "Whole Olive"]
+    expect dee.send(Server.overview.list(none)).closed[0].my_slices == 3
+
+    as_it_was = as_seen(night)
+    kill()
+    start([])
+    expect as_seen(night) == as_it_was
+  })
+}
+
+test "putting every slice back leaves the order as it was at closing" {
+  play(() => {
+    night = closed_night()
+    at_closing = as_seen(night)
+    dee = dee_comes_late(night)
+    club.put_back(dee, night.id, 2, "Olive")
+    expect totals(night) == (4, 12, 4)
+    club.put_back(dee, night.id, 1, "Ham")
+    expect club.put_back(dee, night.id, 1, "Ham") fails e and e.message == not_yours
+    club.put_back(dee, night.id, 2, "Olive")
+    expect as_seen(night) == at_closing and totals(night) == (3, 10, 6)
+    expect dee.send(Server.overview.list(none)).closed[0].my_slices is none
+  })
+}
+
+test "a tap that isn't allowed changes nothing" {
+  play(() => {
+    night = closed_night()
+    (id, ann, eve, dee) = (night.id, night.ann, member("Eve"), dee_comes_late(night))
+    open_id = start_order(night.olga)
+    ask(ann, open_id, 1, ["Ham"])
+    as_it_was = [id, open_id].map(it => ann.send(Server.orders.one(it)))
+
+    expect club.take_slice(ann, id, 1, "Ham") fails e and e.message == in_time
+    expect club.put_back(ann, id, 1, "Ham") fails e and e.message == in_time
+    for (box_number, topping) in [(1, "Olive"), (3, "Ham"), (3, "Olive"), (0, "Ham"), (1, "ham")] {
+      expect club.take_slice(eve, id, box_number, topping) fails e and e.message == run_out
+      expect club.put_back(dee, id, box_number, topping) fails e and e.message == not_yours
+    }
+
+    for other in [eve, night.olga] {
+      expect club.put_back(other, id, 2, "Olive") fails e and e.message == not_yours
+    }
+
+    expect club.take_slice(eve, open_id, 1, "Ham") fails e
+      and e.message == "Only a closed order has spare slices to take."
+    expect club.take_slice(eve, "missing", 1, "Ham") fails e and e.kind is :not_found
+    expect club.take_slice(joined("Mal"), id, 1, "Ham") fails e and e.kind is :forbidden
+    expect anonymous().post_call(Server.latecomers.take_slice(id, 1, "Ham")).status() == 401
+    expect [id, open_id].map(it => ann.send(Server.orders.one(it))) == as_it_was
+  })
+}
+
+test "spare slices leave alone the answer that the next order is filled in from" {
+  play(() => {
+    (olga, dee) = (organizer(), member("Dee"))
+    ask(dee, start_order(olga), 4, ["Cheese"])
+    id = start_order(olga)
+    ask(olga, id, 1, ["Ham"])
+    close_order(olga, id)
+    club.take_slice(dee, id, 1, "Ham")
+    expect dee.send(Server.orders.one(start_order(olga))).usual
+      == menu.Choice { slices: 4, toppings: ["Cheese"] }
+  })
+}
+
+test "a latecomer can have 24 slices, whatever their guests have" {
+  play(() => {
+    (olga, dee) = (organizer(), member("Dee"))
+    setup = Setup { ..Setup(game_night()), slices_per_pizza: 24 }
+    id = olga.send(Server.organizing.start(setup))
+    for topping in setup.toppings { bring(dee, id, "Gus", 1, [topping]) }
+    close_order(olga, id)
+    for _ in 0..23 { club.take_slice(dee, id, 2, "Olive") }
+    club.take_slice(dee, id, 1, "Ham")
+    expect club.take_slice(dee, id, 1, "Cheese") fails e
+      and e.message == "One person can have up to 24 slices."
+    expect club.put_back(dee, id, 1, "Cheese") fails e and e.message == not_yours
+    club.put_back(dee, id, 1, "Ham")
+    club.take_slice(dee, id, 1, "Cheese")
+  })
+}
+
+test "a latecomer is one of the 200 people, until they've put everything back" {
+  set_time_limit(2m)
+  play(() => {
+    (olga, dee, eve) = (organizer(), member("Dee"), member("Eve"))
+    id = start_order(olga)
+    for _ in 0..198 { bring(olga, id, "Gus", 1, ["Ham"]) }
+    ask(olga, id, 3, ["Ham"])
+    close_order(olga, id)
+    for _ in 0..2 { club.take_slice(dee, id, 26, "Ham") }
+    for _ in 0..2 {
+      expect club.take_slice(eve, id, 26, "Ham") fails e
+        and e.message == "An order can feed 200 people, and this one is full."
+      club.put_back(dee, id, 26, "Ham")
+    }
+
+    club.take_slice(eve, id, 26, "Ham")
+    expect olga.send(Server.orders.one(id)).summary.people == 200
+  })
+}
+
+test "if three tap at once for the last two slices, just two get one" {
+  play(() => {
+    night = closed_night()
+    names: List<Text> = ["Dee", "Eve", "Flo"]
+    rivals = names.map(name => member(name))
+    tap = Server.latecomers.take_slice(night.id, 1, "Ham")
+    simulate(only: [], () => {
+      accepted = tasks.map_index(3, i => rivals[i].post_call(tap).status() == 200)
+      held = names.map(name => as_seen(night).boxes[0].right.taken.count(it => it.name == name))
+      expect held == accepted.map(it => if it { 1 } else { 0 }) and totals(night) == (5, 12, 4)
+    })
+  })
+}
+
+test "a tap counts once, even if the server crashes or its disk fails" {
+  play(() => {
+    night = closed_night()
+    same_call = dee_comes_late(night).with_header("idempotency-key", "tap")
+    (tap, slices) = each(
+      (Server.latecomers.take_slice(night.id, 2, "Olive"), 14),
+      (Server.latecomers.put_back(night.id, 2, "Olive"), 12),
+    )
+    _ = simulate(() => same_call.post_call(tap))
+    same_call.send(tap)
+    expect totals(night) == (4, slices, 16 - slices)
+  })
+}
