@@ -7,6 +7,7 @@ import ./access { Viewer }
 import ./account
 import ./records { Bill, Share }
 import ./roles { Role }
+import ./spares
 import ./split { Party }
 import ./state { State }
 
@@ -103,7 +104,9 @@ fn save_shares(edit db: State, organizer: Viewer, order_id: Str, bill: Bill, old
   claim is_split(bill, db, order_id)
   claim keeps_the_rest(db, old db, order_id)
 
-  parties = split.into_parties(access.slices_by_member(db, organizer, order_id), oldest_first)
+  latecomers = spares.holders(access.late_slices(db, organizer, order_id))
+  eating = access.slices_by_member(db, organizer, order_id) + latecomers
+  parties = split.into_parties(eating, oldest_first)
   amounts = split.shares(bill, parties)
   for i, party in parties {
     invariant keeps_the_rest(db, old db, order_id)

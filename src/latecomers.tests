@@ -2,6 +2,7 @@ import tasks
 import server/scenarios { TestClient, anonymous, kill, start }
 import ../share/boxes { Side }
 import ./account { joined }
+import ./bills
 import ./club {
   Night, ask, bring, busy_night, close_order, member, organizer, set_bill, start_order,
 }
@@ -9,6 +10,7 @@ import ./main { play }
 import ./orders { OrderPage }
 import ./organizing
 import ./overview
+import ./payments
 import ./setup { Setup }
 import ./state { game_night }
 
@@ -183,4 +185,134 @@ test "a tap counts once, even if the server crashes or its disk fails" {
     same_call.send(tap)
     expect totals(night) == (4, slices, 16 - slices)
   })
+}
+
+test "a latecomer pays for their slices and as one person, unless they've put them all back" {
+  play(() => {
+    night = closed_night()
+    (dee, eve) = (dee_comes_late(night), member("Eve"))
+    club.take_slice(eve, night.id, 1, "Ham")
+    club.put_back(eve, night.id, 1, "Ham")
+    set_bill(night.olga, night.id, 26.00, 6.00)
+    expect night.shares() == [11.50, 7.50, 5.50]
+    expect dee.send(Server.bills.one(night.id)).mine.map(it => (it.owed, it.slices, it.people))
+      == (7.50, 3, 1)
+    expect eve.send(Server.bills.one(night.id)).mine is none
+    night.settle("Dee")
+    expect night.olga.send(Server.payments.list(night.id)).totals.to_collect == 24.50
+  })
+}
+
+test "a member who only brought a guest can come late, and pays for both" {
+  play(() => {
+    (olga, ann, bo, cy) = (organizer(), member("Ann"), member("Bo"), member("Cy"))
+    night = Night { id: start_order(olga), olga, ann, bo, cy }
+    ask(ann, night.id, 5, ["Ham"])
+    ask(bo, night.id, 3, ["Ham", "Olive"])
+    bring(cy, night.id, "Gus", 2, ["Olive"])
+    close_order(olga, night.id)
+    expect club.put_back(cy, night.id, 2, "Olive") fails e and e.message == not_yours
+    club.take_slice(cy, night.id, 2, "Olive")
+    set_bill(olga, night.id, 22.00, 6.00)
+    expect night.statements().map(it => (it.owed, it.slices, it.people))
+      == [(11.50, 5, 1), (7.50, 3, 1), (9.00, 3, 2)]
+  })
+}
+
+test "once there's a bill, no tap changes the slices or the shares" {
+  play(() => {
+    night = closed_night()
+    dee = dee_comes_late(night)
+    set_bill(night.olga, night.id, each(0.00, 26.00), 0.00)
+    as_it_was = (as_seen(night), night.olga.send(Server.payments.list(night.id)))
+    for who in [dee, night.olga] {
+      expect club.take_slice(who, night.id, 1, "Ham") fails e and e.message == billed
+    }
+
+    expect club.put_back(dee, night.id, 1, "Ham") fails e and e.message == billed
+    expect (as_seen(night), night.olga.send(Server.payments.list(night.id))) == as_it_was
+  })
+}
+
+test "if taps race with the bill, it covers just the slices that people end up with" {
+  play(() => {
+    night = closed_night()
+    (id, dee, eve) = (night.id, dee_comes_late(night), member("Eve"))
+    simulate(only: [], () => {
+      accepted = tasks.map_index(3, i => match i {
+        0 => dee.post_call(Server.latecomers.put_back(id, 1, "Ham")).status() == 200
+        1 => eve.post_call(Server.latecomers.take_slice(id, 1, "Ham")).status() == 200
+        else => {
+          set_bill(night.olga, id, 26.00, 6.00)
+          true
+        }
+      })
+
+      (dees, eves) = (if accepted[0] { 2 } else { 3 }, if accepted[1] { 1 } else { 0 })
+      expect [dee, eve].map(who => who.send(Server.bills.one(id)).mine?.slices else 0)
+        == [dees, eves]
+      expect totals(night).1 == 10 + dees + eves
+    })
+  })
+}
+
+// Ann answered in time. Of these portions, only the first three exist.
+type Tapper = dee | eve | ann
+
+table Spot     | box_number: Int | topping: Str | spare: Int {
+  ham          | 1               | "Ham"        | 3
+  cheese       | 2               | "Cheese"     | 1
+  olive        | 2               | "Olive"      | 0
+  ham_in_box_2 | 2               | "Ham"        | 0
+}
+
+type Tap = taking(Tapper, Spot) | putting_back(Tapper, Spot)
+type Taps = List<Tap> where it.size <= 24
+
+test "taps agree with a plain list of who holds what" (taps: Taps) {
+  set_time_limit(2m)
+  play(() => {
+    (olga, people) = (organizer(), Tapper.all.map(who => member(who.name)))
+    id = start_order(olga)
+    ask(people[Int(Tapper.ann)], id, 5, ["Ham"])
+    bring(people[Int(Tapper.dee)], id, "Gus", 3, ["Cheese"])
+    ask(olga, id, 4, ["Olive"])
+    close_order(olga, id)
+    at_closing = olga.send(Server.orders.one(id))
+    expect at_closing.summary.pizzas == ["Whole Ham", "Half Olive, half Cheese"]
+
+    var held = List<(Tapper, Spot)>()
+    for tap in taps {
+      match tap {
+        :taking(who, spot) => {
+          may = who is not :ann and held.count(it => it.1 == spot) < spot.spare
+          call = Server.latecomers.take_slice(id, spot.box_number, spot.topping)
+          expect people[Int(who)].post_call(call).status() == if may { 200 } else { 400 }
+          if may { held.push((who, spot)) }
+        }
+        :putting_back(who, spot) => {
+          call = Server.latecomers.put_back(id, spot.box_number, spot.topping)
+          expect people[Int(who)].post_call(call).status()
+            == if held.has((who, spot)) { 200 } else { 400 }
+          if held.find((who, spot)) is some(at) { held.remove(at) }
+        }
+      }
+
+      order = olga.send(Server.orders.one(id))
+      late = held.map(((who, spot)) => "{who.name} {spot.box_number} {spot.topping}")
+      expect every_slice(order).sorted() == (every_slice(at_closing) + late).sorted()
+      expect order.summary == orders.Summary {
+        ..at_closing.summary,
+        people: 3 + Tapper.all.count(who => held.any(it => it.0 == who)),
+        slices: 12 + held.size,
+        spare: 4 - held.size,
+      }
+    }
+  })
+}
+
+fn every_slice(order: OrderPage) -> List<Text> {
+  order.boxes.flat_map(box => [box.left, box.right].flat_map(side => {
+    side.taken.map(slice => "{slice.name} {box.number} {side.topping}")
+  }))
 }

@@ -7,8 +7,8 @@ import ./records { Bill }
 // A member and their guests, as far as they eat.
 pub data Party { member_id: Text, slices: Int, people: Int } where slices >= 1 and people >= 1
 
-// Groups the answers, each of which is a member's id and some slices. `oldest_first` has the id of
-// every account, and the parties come in that order.
+// Groups the answers, each of which is a member's id and some slices. A latecomer counts as one.
+// `oldest_first` has the id of every account, and the parties come in that order.
 pub fn into_parties(answers: [(Text, Int)], oldest_first: [Text]) -> List<Party> {
   claim are_parties_of(result, answers)
 
