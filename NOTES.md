@@ -65,7 +65,8 @@
 
 ### Spare slices
 - A member with no answer of their own in a closed order is a latecomer, even if they brought guests.
-  Each tap takes one spare slice of that topping from that box, or puts one of theirs back.
+  Each tap takes one spare slice of that topping from that box, or puts one of theirs back. A second
+  tap within half a second is taken for a slip, and ignored.
 - A tap is refused with a message if that portion has run out. Any other change since the screen was
   drawn doesn't matter.
 - A latecomer has up to 24 slices, and is one of the order's 200 people until they've put all of them back.

@@ -64,6 +64,9 @@ hgroup .badge { flex-shrink: 1; white-space: normal }
 
 .portions { display: grid; gap: 0.5rem; margin: 0; padding: 0; list-style: none }
 .my-slices > .portions { font-size: 1.125rem }
+.portions > li:has(> button) { display: flex; align-items: center; gap: 0.75rem }
+.portions > li > span { flex: 1 }
+.portions button { flex: none; min-height: 2.75rem; font-size: 1rem; touch-action: manipulation }
 .guest-name { display: flex; align-items: center; margin-bottom: 0.25rem }
 .guest-name > strong { flex: 1 }
 

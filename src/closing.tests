@@ -119,7 +119,7 @@ test "someone who missed the order is pointed to the spare slices" with test_tab
     close_order(night.olga, night.id)
     tab = member("Di").open_tab(night.path())
     expect tab.is_visible("You aren't in this order") and not tab.is_visible("Count me in")
-    expect tab.texts(css(".my-slices .portions li")) == ["Box 1 2 × Ham", "Box 2 4 × Olive"]
+    expect tab.texts(css(".my-slices .portions li > span")) == ["Box 1 2 × Ham", "Box 2 4 × Olive"]
   })
 }
 

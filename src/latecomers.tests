@@ -1,5 +1,6 @@
 import tasks
-import server/scenarios { TestClient, anonymous, kill, start }
+import test_tabs { BrowserTab, css }
+import server/scenarios { TestClient, anonymous, becomes_true, kill, start, wait }
 import ../share/boxes { Side }
 import ./account { joined }
 import ./bills
@@ -315,4 +316,97 @@ fn every_slice(order: OrderPage) -> List<Text> {
   order.boxes.flat_map(box => [box.left, box.right].flat_map(side => {
     side.taken.map(slice => "{slice.name} {box.number} {side.topping}")
   }))
+}
+
+// The headings and the portions in the member's own panel.
+fn panel(tab: BrowserTab) -> List<Text> { tab.texts(css(".my-slices h2, .my-slices li > span")) }
+
+test "slices that a latecomer taps for show like anyone else's, but not on the ticket"
+    with test_tabs {
+  play(() => {
+    night = closed_night()
+    (dee, ann) = (member("Dee").open_tab(night.path()), night.ann.open_tab(night.path()))
+    dee.click("Take one Ham from box 1")
+    for _ in 0..2 { dee.click("Take one Olive from box 2") }
+    expect panel(dee) == [
+      "Still spare", "Box 1 1 × Ham", "Box 2 2 × Olive",
+      "Find your 3 slices", "Box 1 1 × Ham", "Box 2 2 × Olive",
+    ]
+    expect dee.texts(css(".slice.mine text")) == ["De", "De", "De"]
+    dee.click("Orders")
+    expect dee.is_visible("3 slices for you") and dee.is_visible("2 pizzas for 4 people")
+    expect dee.count(css(".night .slice.mine")) == 3 and dee.count(css(".night .slice.spare")) == 3
+
+    wait(2s)
+    expect ann.texts(css(".shares")) == ["Ann 5 Bo 1 Dee 1 Spare 1", "Cy 2 Bo 2 Dee 2 Spare 2"]
+    expect ann.texts(css(".stats dd")) == ["2", "4", "13", "3"]
+    expect panel(ann) == ["Find your 5 slices", "Box 1 5 × Ham"]
+    expect ann.count(css(".my-slices button")) == 0
+    ann.click("Who eats what")
+    expect ann.texts(css("tbody strong")) == ["Ann", "Bo", "Cy", "Dee"]
+    expect ann.texts(css("tbody tr > :nth-child(2)")) == ["5", "3", "2", "3"]
+    expect ann.texts(css("tbody li"))[4..] == ["Box 1 1 × Ham", "Box 2 2 × Olive"]
+    ann.click("For the pizzeria")
+    expect ann.texts(css(".ticket strong")) == ["1 × Whole Ham", "1 × Whole Olive"]
+  })
+}
+
+test "a latecomer puts slices back one at a time, and is then out of the order" with test_tabs {
+  play(() => {
+    night = closed_night()
+    tab = dee_comes_late(night).open_tab(night.path())
+    tab.click("Put one back: Olive, box 2")
+    expect panel(tab) == [
+      "Still spare", "Box 1 1 × Ham", "Box 2 3 × Olive",
+      "Find your 2 slices", "Box 1 1 × Ham", "Box 2 1 × Olive",
+    ]
+    tab.click("Put one back: Ham, box 1")
+    tab.click("Put one back: Olive, box 2")
+    expect panel(tab) == ["You aren't in this order", "Box 1 2 × Ham", "Box 2 4 × Olive"]
+    expect tab.texts(css(".shares")) == ["Ann 5 Bo 1 Spare 2", "Cy 2 Bo 2 Spare 4"]
+  })
+}
+
+test "a tap for a portion that has run out is refused, and one for another still counts"
+    with test_tabs {
+  play(() => {
+    night = closed_night()
+    (tab, eve) = (dee_comes_late(night).open_tab(night.path()), member("Eve"))
+    tab.set_network(:late_request(1s))
+    tab.click("Take one Ham from box 1")
+    club.take_slice(eve, night.id, 1, "Ham")
+    expect tab.is_visible("Box 1 1 × Ham") and tab.is_visible("Find your 3 slices")
+    tab.click("Take one Olive from box 2")
+    expect becomes_true(10s, () => tab.has_text(css("body"), run_out))
+    expect becomes_true(10s, () => tab.is_visible("Find your 4 slices"))
+    expect totals(night) == (5, 15, 1) and not tab.is_visible("Take one Ham from box 1")
+  })
+}
+
+test "a host gets the buttons, which go with the last spare slice or the bill" with test_tabs {
+  play(() => {
+    (olga, cy) = (organizer(), member("Cy"))
+    id = start_order(olga)
+    bring(cy, id, "Gus", 7, ["Olive"])
+    close_order(olga, id)
+    (tab, olgas) = (cy.open_tab("/orders/{id}"), olga.open_tab("/orders/{id}"))
+    tab.click("Take one Olive from box 1")
+    expect panel(tab) == ["Find your 1 slice", "Box 1 1 × Olive"]
+    expect tab.texts(css(".my-guests li")) == ["Box 1 7 × Olive"]
+    expect tab.texts(css("aside button")) == ["Put one back"]
+    expect becomes_true(5s, () => olgas.is_visible("It has closed, and no slices are spare."))
+
+    set_bill(olga, id, 8.00, 2.00)
+    expect becomes_true(5s, () => tab.is_visible("Your share is 10.00, for 8 slices and 2 people."))
+    expect tab.count(css("aside button")) == 0
+  })
+}
+
+test "someone who comes after the bill is told why they can't take a slice" with test_tabs {
+  play(() => {
+    tab = member("Eve").open_tab(club.billed_night().path())
+    expect panel(tab) == ["You aren't in this order", "Box 1 2 × Ham", "Box 2 4 × Olive"]
+    expect tab.has_text(css(".my-slices"), "The bill has been split")
+    expect tab.count(css(".my-slices button")) == 0
+  })
 }

@@ -4,7 +4,8 @@ import test_tabs { BrowserTab, css }
 import server/scenarios
 import ./account
 import ./club {
-  ask, billed_night, bring, close_order, member, organizer, payer_named, set_bill, start_order,
+  ask, billed_night, bring, busy_night, close_order, member, organizer, payer_named, set_bill,
+  start_order,
 }
 import ./main { play }
 import ./organizing
@@ -55,6 +56,36 @@ test "a member's buttons are in sight beside the bill, on a tablet or a laptop" 
   })
 }
 
+test "a latecomer's buttons are large enough for a thumb, and stay put after the first tap" {
+  set_time_limit(2m)
+  play(() => {
+    night = busy_night()
+    close_order(night.olga, night.id)
+    tab = member("Dee").open_tab(night.path())
+    tab.resize(360, 740)
+    before = tab.bounding_box("Take one Olive from box 2")
+    tab.click("Take one Olive from box 2")
+    expect tab.bounding_box("Take one Olive from box 2") == before
+    for button in [before, tab.bounding_box("Put one back: Olive, box 2")] {
+      expect button.height >= 44.0 and button.width >= 44.0 and button.x + button.width <= 360.0
+    }
+  })
+}
+
+// The olive's button moves up to where the first tap was.
+test "a double tap for a topping's last slice takes nothing else" {
+  set_time_limit(2m)
+  play(() => {
+    night = busy_night()
+    close_order(night.olga, night.id)
+    club.take_slice(night.olga, night.id, 1, "Ham")
+    tab = member("Dee").open_tab(night.path())
+    tab.resize(390, 800)
+    tab.double_click("Take one Ham from box 1")
+    expect tab.texts(css(".share.mine")) == ["Dee 1"]
+  })
+}
+
 fn too_wide(tab: BrowserTab, addresses: [Text]) -> List<Text> {
   addresses.filter(address => {
     tab.visit(address)
@@ -66,7 +97,8 @@ test "every screen fits a phone when each text is as long as it can be" {
   set_time_limit(5m)
   play(() => {
     (olga, left, right) = (organizer(), "W".repeat(40), "M".repeat(40))
-    for (who, name) in [(olga, "Olga"), (member("Ann"), "Ann")] {
+    ann = member("Ann")
+    for (who, name) in [(olga, "Olga"), (ann, "Ann")] {
       _ = who.send(Server.account.rename(Edit<Text>.of(name, "W".repeat(100))))
     }
 
@@ -93,6 +125,12 @@ test "every screen fits a phone when each text is as long as it can be" {
     ])
     close_order(olga, id)
     once_closed = too_wide(tab, ["/", order, "{order}?show=ticket"])
+
+    club.take_slice(ann, id, 1, left)
+    anns = ann.open_tab(order)
+    anns.resize(390, 800)
+    expect too_wide(anns, [order, "{order}?show=eaters"]) == []
+    club.put_back(ann, id, 1, left)
 
     set_bill(olga, id, 99_999.99, 99_999.99, "W".repeat(200))
     seen = Seen.of(payer_named(olga, id, "W".repeat(100)).standing)

@@ -1,20 +1,21 @@
-// The panel in which a member answers, and then finds their slices.
+// The panel in which a member answers, and then finds their slices or takes spare ones.
 import calls
 import editing { Draft }
 import ../../share/boxes { Portion, portions_for, spare_portions }
 import ../../share/menu { Choice }
 import ../../src/access { Eater }
 import ../../src/answers
+import ../../src/latecomers
 import ../../src/orders { OrderPage }
 import ./choice_fields { SliceStepper, ToppingTicks }
 
-pub view MySlices(order: OrderPage) {
+pub view MySlices(order: OrderPage, is_billed: Bool) {
   live me = order.eaters.first_where(eater => eater.is_mine and eater.host is none)
   var is_changing = false
 
   <div class="card stack my-slices" tabindex="-1">
     if order.closed is not none {
-      <FinalSlices order={order} me={@me}/>
+      <FinalSlices order={order} me={@me} is_billed={is_billed}/>
     } else if @me is some(me) and not @is_changing {
       <h2>"You're in for {me.slices.with_noun("slice", "slices")}"</h2>
       <Portions portions={portions_for(order.boxes, me.id)}/>
@@ -33,18 +34,56 @@ pub view MySlices(order: OrderPage) {
   </div>
 }
 
-view FinalSlices(order: OrderPage, me: Eater?) {
+// The spare slices come first, so that taking one doesn't move their buttons.
+view FinalSlices(order: OrderPage, me: Eater?, is_billed: Bool) {
+  live may_tap = order.has_missed and not is_billed
+
+  if me is none or (@may_tap and order.summary.spare > 0) {
+    <h2>
+      if me is none { "You aren't in this order" } else { "Still spare" }
+    </h2>
+    <SpareSlices order={order} may_tap={@may_tap}/>
+  }
   if me is some(eater) {
     <h2>"Find your {eater.slices.with_noun("slice", "slices")}"</h2>
-    <Portions portions={portions_for(order.boxes, eater.id)}/>
+    <Portions portions={portions_for(order.boxes, eater.id)}>
+      view button(portion) {
+        if @may_tap {
+          <button
+            aria-label="Put one back: {portion.topping}, box {portion.box_number}"
+            on.click={await Server.latecomers.put_back(order.id, portion.box_number, portion.topping)}
+          >
+            "Put one back"
+          </button>
+        }
+      }
+    </Portions>
+  }
+}
+
+view SpareSlices(order: OrderPage, may_tap: Bool) {
+  if order.summary.spare == 0 {
+    <p class="muted">"It has closed, and no slices are spare."</p>
   } else {
-    <h2>"You aren't in this order"</h2>
-    if order.summary.spare == 0 {
-      <p class="muted">"It has closed, and no slices are spare."</p>
-    } else {
-      <p class="muted">"It has closed, but you could ask for a spare slice."</p>
-      <Portions portions={spare_portions(order.boxes)}/>
-    }
+    <p class="muted">
+      if may_tap {
+        "It has closed, but you can take spare slices, and pay for them like anyone else."
+      } else {
+        "The bill has been split, so these spare slices can't be taken here any more."
+      }
+    </p>
+    <Portions portions={spare_portions(order.boxes)}>
+      view button(portion) {
+        if may_tap {
+          <button
+            aria-label="Take one {portion.topping} from box {portion.box_number}"
+            on.click={await Server.latecomers.take_slice(order.id, portion.box_number, portion.topping)}
+          >
+            "Take one"
+          </button>
+        }
+      }
+    </Portions>
   }
 }
 
@@ -78,12 +117,15 @@ view ChoiceForm(order: OrderPage, saved: Choice?, on.close) {
   </form>
 }
 
-pub view Portions(portions: List<Portion>) {
+pub view Portions(portions: List<Portion>, button: view(Portion) = view(_portion) {}) {
   <ul class="portions">
-    for i, portion in portions key i {
+    for portion in portions key (portion.box_number, portion.topping) {
       <li>
-        <span class="box-number">"Box {portion.box_number}"</span>
-        " {portion.slices} × {portion.topping}"
+        <span>
+          <span class="box-number">"Box {portion.box_number}"</span>
+          " {portion.slices} × {portion.topping}"
+        </span>
+        button(portion)
       </li>
     }
   </ul>

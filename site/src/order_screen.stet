@@ -34,7 +34,7 @@ view OrderScreen(id: Text, edit show: Section = :boxes) at "/orders/{id}" in She
   <Heading order={@order}/>
   <div class="order">
     <aside class="stack">
-      <MySlices order={@order}/>
+      <MySlices order={@order} is_billed={@billing.bill is not none}/>
       if @order.closed is not none { <BillCard order_id={id} billing={@billing}/> }
       <MyGuests order={@order}/>
       if @order.may_organize { <YetToAnswer order={@order}/> }
