@@ -161,6 +161,17 @@ pub fn late_slices(db: State, _viewer: Viewer, order_id: Str) -> List<LateSlice>
 }
 
 pub fn latecomers(db: State, viewer: Viewer, order_id: Str) -> List<Eater> {
+  claim every eater in result {
+    eater.slices == db.slices_taken(order_id, eater.id)
+      and eater.slices >= 1
+      and eater.choice is none
+  }
+
+  claim result.all_distinct(eater => eater.id)
+  claim every slice in db.late(order_id) {
+    any eater in result { eater.id == slice.member_id }
+  }
+
   spares.holders(late_slices(db, viewer, order_id)).map(((id, slices)) => Eater {
     id,
     name: account.name_of(db, id),

@@ -139,12 +139,12 @@ pub spec fn Statement.is_true_to(self, saved: Share, db: State) -> Bool {
     }
 }
 
-// Each member who answered has a share, for their and their guests' slices. Those shares add up to
-// the bill, and each is less than a cent from its exact value.
+// Each member who answered or came late has a share, for their and their guests' slices. Those
+// shares add up to the bill, and each is less than a cent from its exact value.
 spec fn is_split(bill: Bill, db: State, order_id: Str) -> Bool {
   any parties: List<Party> {
     any amounts: List<Money> {
-      split.are_parties_of(parties, db.slices_by_member(order_id))
+      are_eating(parties, db, order_id)
         and amounts.size == parties.size
         and amounts.sum(amount => amount.units) == bill.pizzas.units + bill.extras.units
         and every i, party in parties {
@@ -152,6 +152,13 @@ spec fn is_split(bill: Bill, db: State, order_id: Str) -> Bool {
             and split.is_within_a_cent(amounts[i], party, bill, parties)
         }
     }
+  }
+}
+
+spec fn are_eating(parties: [Party], db: State, order_id: Str) -> Bool {
+  any latecomers: List<(Text, Int)> {
+    spares.are_holders_of(latecomers, db.late(order_id))
+      and split.are_parties_of(parties, db.slices_by_member(order_id) + latecomers)
   }
 }
 

@@ -7,7 +7,7 @@ import ../share/menu { Choice, Menu }
 import ./access { Eater, Viewer }
 import ./account
 import ./halves { Half }
-import ./pizzas { Pizza }
+import ./pizzas { Pizza, WhichHalf }
 import ./records { Details, Order }
 import ./roles { Role }
 import ./spares
@@ -46,9 +46,13 @@ pub inline fn page(db: State, viewer: Viewer, id: Str) -> OrderPage {
 
   Order { organizer_id, details } = access.order(db, viewer, id)
   closing = access.closing(db, viewer, id)
-  eaters = access.eaters(db, viewer, id) + access.latecomers(db, viewer, id)
-  served = spares.hand_out(access.pizzas_of(db, viewer, id), access.late_slices(db, viewer, id))
+  eaters = everyone_eating(db, viewer, id)
+  served = served_pizzas(db, viewer, id)
   packed = boxed(served, details.menu, eaters)
+  prove if db.is_valid() { suit_their_eaters(packed, db, id) } by {
+    boxes_suit_their_eaters(packed, served, details.menu, db, id)
+  }
+
   prove if db.is_valid() {
     eaters.sum(eater => eater.slices)
       == packed.sum(box => box.left.taken.size + box.right.taken.size)
@@ -68,6 +72,52 @@ pub inline fn page(db: State, viewer: Viewer, id: Str) -> OrderPage {
     may_organize: viewer.is_organizer and closing is none,
     has_missed: access.has_missed(db, viewer, id),
   }
+}
+
+// Those who answered, and then the latecomers.
+fn everyone_eating(db: State, viewer: Viewer, id: Str) -> List<Eater> {
+  claim if db.is_valid() { result.all_distinct(eater => eater.id) }
+  claim if db.is_valid() {
+    every eater in result {
+      eater.slices >= 1
+        and eater.slices == db.slices_asked(id, eater.id) + db.slices_taken(id, eater.id)
+    }
+  }
+
+  claim every eater in result { eater.choice is none or eater.is_as_saved(db, viewer, id) }
+  claim every eater_id: Text {
+    if db.answer(id, eater_id) is not none or db.slices_taken(id, eater_id) > 0 {
+      any eater in result { eater.id == eater_id }
+    }
+  }
+
+  claim if db.is_valid() { name_everyone_served(result, db, id) }
+
+  eaters = access.eaters(db, viewer, id) + access.latecomers(db, viewer, id)
+  prove if db.is_valid() { name_everyone_served(eaters, db, id) } by {
+    nobody_is_unnamed(eaters, db, id)
+  }
+
+  eaters
+}
+
+// The order's pizzas, with the slices that latecomers have taken.
+inline fn served_pizzas(db: State, viewer: Viewer, id: Str) -> List<Pizza> {
+  claim succeeds == db.orders.has(id)
+  claim if succeeds and db.is_valid() { feed_everyone(result, db, id) }
+  claim if succeeds and db.closings.row(id) is some(saved) {
+    spares.are_handed_out(result, saved.pizzas, db.late(id))
+  }
+
+  claim if succeeds and not db.closings.has(id) { access.are_planned_for(result, db, id) }
+
+  ordered = access.pizzas_of(db, viewer, id)
+  if not db.closings.has(id) { return ordered }
+  late = access.late_slices(db, viewer, id)
+  prove if db.is_valid() { late.all(slice => 1 <= slice.box_number <= ordered.size) }
+  served = spares.hand_out(ordered, late)
+  prove if db.is_valid() { are_shared_out(served, db, id) } by { stay_shared_out(served, db, id) }
+  served
 }
 
 pub fn summarize(order_id: Str, packed: [PizzaBox], eaters: [Eater]) -> Summary {
@@ -124,15 +174,64 @@ inline fn labeled(half: Half, menu: Menu, labels: Map<Text, Slice>) -> Side {
 
 // ## What the claims mean
 
-// Everyone has exactly the slices in their saved answer, all with toppings that they ticked.
+// Everyone has exactly the slices in their saved answer, all with toppings that they ticked, or
+// else the spare ones that they took.
 spec fn OrderPage.serves_everyone(self, db: State) -> Bool {
   every eater_id: Text {
-    @boxes.sum(box => box.slices_for(eater_id)) == db.slices_asked(@id, eater_id)
-  }
-    and every box in @boxes {
-      every side in [box.left, box.right] {
-        every slice in side.taken { db.has_ticked(@id, slice.eater_id, side.topping) }
+    @boxes.sum(box => box.slices_for(eater_id))
+      == db.slices_asked(@id, eater_id) + db.slices_taken(@id, eater_id)
+  } and suit_their_eaters(@boxes, db, @id)
+}
+
+spec fn suit_their_eaters(packed: [PizzaBox], db: State, id: Str) -> Bool {
+  opaque
+  every box in packed {
+    every side in [box.left, box.right] {
+      every slice in side.taken {
+        db.has_ticked(id, slice.eater_id, side.topping)
+          or db.has_accepted(id, slice.eater_id, side.topping)
       }
+    }
+  }
+}
+
+// The same of the pizzas before they're boxed, and no half has more eaters than slices.
+spec fn feed_everyone(served: [Pizza], db: State, id: Str) -> Bool {
+  every eater_id: Text {
+    served.sum(pizza => pizza.slices_for(eater_id))
+      == db.slices_asked(id, eater_id) + db.slices_taken(id, eater_id)
+  } and are_shared_out(served, db, id)
+}
+
+spec fn are_shared_out(served: [Pizza], db: State, id: Str) -> Bool {
+  every pizza in served {
+    is_shared_out(pizza.left, db, id) and is_shared_out(pizza.right, db, id)
+  }
+}
+
+// Everyone on a closed order's pizzas is among the eaters, once the latecomers are added to both.
+spec fn name_everyone_served(eaters: [Eater], db: State, id: Str) -> Bool {
+  saved = db.closings.row(id) else return true
+  every served: List<Pizza> {
+    if spares.are_handed_out(served, saved.pizzas, db.late(id)) {
+      every pizza in served {
+        name_all_of(eaters, pizza.left) and name_all_of(eaters, pizza.right)
+      }
+    }
+  }
+}
+
+spec fn name_all_of(eaters: [Eater], half: Half) -> Bool {
+  every eater_id in half.eater_ids {
+    any eater in eaters { eater.id == eater_id }
+  }
+}
+
+spec fn is_shared_out(half: Half, db: State, id: Str) -> Bool {
+  db.orders.row(id) is some(order)
+    and half.eater_ids.size <= order.details.menu.slices_per_pizza / 2
+    and every eater_id in half.eater_ids {
+      db.has_ticked(id, eater_id, half.topping) or db.has_accepted(id, eater_id, half.topping)
     }
 }
 
@@ -149,10 +248,14 @@ spec fn OrderPage.counts_every_slice(self) -> Bool {
     and @summary.slices == @boxes.sum(box => box.left.taken.size + box.right.taken.size)
 }
 
-// The boxes hold the pizzas that were fixed at closing, or until then, what the brief's rule gives.
+// The boxes hold the pizzas that were fixed at closing, with the latecomers added, or until then,
+// what the brief's rule gives.
 spec fn OrderPage.has_its_pizzas(self, db: State) -> Bool {
   if db.closings.row(@id) is some(saved) {
-    show_pizzas(@boxes, saved.pizzas, @details.menu)
+    any served: List<Pizza> {
+      spares.are_handed_out(served, saved.pizzas, db.late(@id))
+        and show_pizzas(@boxes, served, @details.menu)
+    }
   } else {
     any planned: List<Pizza> {
       access.are_planned_for(planned, db, @id) and show_pizzas(@boxes, planned, @details.menu)
@@ -164,7 +267,10 @@ spec fn OrderPage.has_its_pizzas(self, db: State) -> Bool {
 spec fn OrderPage.lists_its_eaters(self, db: State) -> Bool {
   have_names_from(@boxes, @eaters)
     and @eaters.all_distinct(eater => eater.id)
-    and every eater in @eaters { eater.slices == db.answer(@id, eater.id)?.choice.slices }
+    and every eater in @eaters {
+      eater.slices >= 1
+        and eater.slices == db.slices_asked(@id, eater.id) + db.slices_taken(@id, eater.id)
+    }
     and @summary.people == @eaters.size
 }
 

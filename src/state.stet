@@ -271,6 +271,8 @@ fn State.has_valid_rows(self) -> Bool {
 
 // The order's late slices were spare at its closing, and went to people with no answer in it.
 fn State.could_spare(self, order_id: Str) -> Bool {
+  claim result == @has_only_given_spares(order_id)
+
   late = @late_slices.get(order_id) else return true
   closing = @closings.get(order_id) else return false
   order = @orders.get(order_id) else return false
@@ -329,6 +331,19 @@ pub spec fn State.slices_asked(self, order_id: Str, eater_id: Str) -> Int {
   @answer(order_id, eater_id)?.choice.slices else 0
 }
 
+pub spec fn State.late(self, order_id: Str) -> [LateSlice] { @late_slices.row(order_id) else [] }
+
+pub spec fn State.slices_taken(self, order_id: Str, member_id: Str) -> Int {
+  @late(order_id).count(slice => slice.member_id == member_id)
+}
+
+// They hold a spare slice that they took with that topping.
+pub spec fn State.has_accepted(self, order_id: Str, member_id: Str, topping: Str) -> Bool {
+  @closings.row(order_id) is some(closing) and any slice in @late(order_id) {
+    slice.member_id == member_id and slice.topping(closing.pizzas) == topping
+  }
+}
+
 pub spec fn State.has_ticked(self, order_id: Str, eater_id: Str, topping: Str) -> Bool {
   @answer(order_id, eater_id) is some(answer)
     and any tick in answer.choice.toppings { tick == topping }
@@ -352,7 +367,26 @@ spec fn State.allows(self, order_id: Str, half: Half) -> Bool {
 }
 
 // What's true of the saved rows at all times, which other proofs rest on.
-pub spec fn State.is_valid(self) -> Bool { @answers_fit_menus() and @closings_serve_answers() }
+pub spec fn State.is_valid(self) -> Bool {
+  @answers_fit_menus()
+    and @closings_serve_answers()
+    and every id: Text { @has_only_given_spares(id) }
+}
+
+// Late slices are from a closed order's boxes, and no half has gone to more people than it has
+// slices. Nobody has both late slices and an answer.
+pub spec fn State.has_only_given_spares(self, order_id: Str) -> Bool {
+  late = @late_slices.row(order_id) else return true
+  @closings.row(order_id) is some(closing)
+    and @orders.row(order_id) is some(order)
+    and every slice in late {
+      1 <= slice.box_number <= closing.pizzas.size
+        and closing.pizzas[slice.box_number - 1].half(slice.half).eater_ids.size
+            + late.count(it => it.box_number == slice.box_number and it.half == slice.half)
+          <= order.details.menu.slices_per_pizza / 2
+        and @answers.row((order_id, slice.member_id)) is none
+    }
+}
 
 spec fn State.answers_fit_menus(self) -> Bool {
   every key: (Text, Text) {

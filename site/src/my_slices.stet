@@ -51,7 +51,9 @@ view FinalSlices(order: OrderPage, me: Eater?, is_billed: Bool) {
         if @may_tap {
           <button
             aria-label="Put one back: {portion.topping}, box {portion.box_number}"
-            on.click={await Server.latecomers.put_back(order.id, portion.box_number, portion.topping)}
+            on.click={
+              await Server.latecomers.put_back(order.id, portion.box_number, portion.topping)
+            }
           >
             "Put one back"
           </button>
@@ -77,7 +79,9 @@ view SpareSlices(order: OrderPage, may_tap: Bool) {
         if may_tap {
           <button
             aria-label="Take one {portion.topping} from box {portion.box_number}"
-            on.click={await Server.latecomers.take_slice(order.id, portion.box_number, portion.topping)}
+            on.click={
+              await Server.latecomers.take_slice(order.id, portion.box_number, portion.topping)
+            }
           >
             "Take one"
           </button>
