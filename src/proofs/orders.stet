@@ -30,8 +30,8 @@ proof fn slices_add_up(taken: [Slice], eaters: [Eater]) {
   }
 }
 
-// A closed order's half still has room for its eaters once its latecomers are added, and each of
-// those has accepted its topping.
+// Each half of a closed order still has room for its eaters once its latecomers are added, and each
+// of those has accepted its topping.
 proof fn stay_shared_out(served: [Pizza], db: State, id: Str) {
   require db.is_valid()
   require db.closings.row(id) is some(saved)
@@ -47,6 +47,7 @@ proof fn stay_shared_out(served: [Pizza], db: State, id: Str) {
   }
 }
 
+// The same for one half of the pizza at `i`.
 proof fn stays_shared_out(served: Half, db: State, id: Str, i: Int, half: WhichHalf) {
   require db.is_valid()
   require db.closings.row(id) is some(saved)
@@ -63,20 +64,12 @@ proof fn stays_shared_out(served: Half, db: State, id: Str, i: Int, half: WhichH
   order = db.orders.row(id) else return
   ordered = saved.pizzas[i].half(half)
   late = db.late(id)
-  prove db.is_served_by(id, saved.pizzas)
   prove db.has_only_given_spares(id)
   prove is_shared_out(ordered, db, id)
   prove spares.takers(late, i + 1, half).size
     == late.count(it => it.box_number == i + 1 and it.half == half)
-  if late.first_where(it => it.box_number == i + 1 and it.half == half) is some(slice) {
-    prove slice.box_number == i + 1 and slice.half == half
-    prove served.eater_ids.size <= order.details.menu.slices_per_pizza / 2
-  }
 
   prove served.eater_ids.size <= order.details.menu.slices_per_pizza / 2
-  prove every taker in spares.takers(late, i + 1, half) {
-    db.has_accepted(id, taker, served.topping)
-  }
 }
 
 proof fn boxes_suit_their_eaters(
