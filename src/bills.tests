@@ -118,6 +118,7 @@ test "an organizer enters a bill and corrects it, and a member's screen follows"
     expect ann.is_visible("Find your 5 slices") and ann.count(css(".bill")) == 0
 
     olga.click("Enter the bill")
+    expect olga.has_text(css("dialog"), "latecomers can't take or put back spare slices")
     olga.type("Pizzas", "30")
     olga.type("Extras (delivery and tip)", "6")
     olga.type("How to pay (optional)", "Cash to Olga")

@@ -89,6 +89,8 @@ view BillDialog(order_id: Text, saved: Bill?, on.close) {
         <p class="muted">
           "The shares will follow the new amounts. Every payment and refund is kept."
         </p>
+      } else {
+        <p class="muted">"Once it's saved, latecomers can't take or put back spare slices."</p>
       }
       <footer>
         <button class="primary">"Save the bill"</button>
