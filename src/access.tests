@@ -60,6 +60,7 @@ test "only organizers can tell what a member's email address is" with scenarios 
   two_worlds.run(play, worlds => {
     (admin, (bo, _)) = (signed_in("admin"), invited("bo"))
     answer_with_a_guest(bo, start_order(admin))
+    come_late(bo, admin)
     _ = worlds.secretly_either(
       owner: admin,
       outsiders: [bo, anonymous()],
@@ -93,6 +94,7 @@ fn tick_secretly(edit worlds: two_worlds.Worlds) -> Text {
     () => ann.post_call(first_choice(id, 2, ["Cheese", "Olive"])),
   )
   answer_with_a_guest(bo, id)
+  come_late(bo, signed_in("admin"))
 
   // Bo's guess is right in one world, and wrong in the other.
   guess = Eater { ..eater_named(bo, id, "Ann"), choice: Choice { toppings: ["Cheese", "Ham"] } }
@@ -119,6 +121,7 @@ test "someone who hasn't been let in can't tell that anyone has answered" with s
   two_worlds.run(play, worlds => {
     (id, ann) = (start_order(signed_in("admin")), member("Ann"))
     answer_with_a_guest(member("Bo"), id)
+    come_late(ann, signed_in("admin"))
     outsiders = [joined("Mal"), anonymous()]
     answering = first_choice(id, 2, ["Ham"])
     _ = worlds.secretly(owner: ann, outsiders: outsiders, () => ann.post_call(answering))
@@ -131,6 +134,7 @@ test "a member can't tell whether someone else has paid" with scenarios {
   two_worlds.run(play, worlds => {
     night = billed_night()
     answer_with_a_guest(night.ann, start_order(night.olga))
+    come_late(night.ann, night.olga)
     settling = Server.payments.settle(night.seen("Bo"))
     _ = worlds.secretly(
       owner: night.olga,
