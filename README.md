@@ -10,37 +10,39 @@ Open http://127.0.0.1:8081, sign in with those, and start an order. That needs N
 - Admins make people organizers on the People screen, and can demote or disable each other.
 - A latecomer takes spare slices on a closed order's screen, and can put them back, until the bill is entered.
 - An organizer enters the bill on a closed order's screen, and records cash on its Payments tab. The first screen lists the orders that aren't settled.
-- NOTES.md has the rules, who may do what, and one open question.
+- NOTES.md has the rules, who may do what, and one open question. REVIEWS.md has what reviews have found.
 
 ## What's proved and what's tested
 
-The numbers are those of the rules in NOTES.md. "An order's reply" is what the server sends for one order's screen.
+The numbers are those of the rules in NOTES.md. The proofs are about what the server saves and sends. Unless a row says otherwise, the page is only tested: what it draws, and that each button sends what the person saw and meant.
 
 | Rule | What's proved | Where that stops |
 |-|-|-|
-| 1, 2. You get exactly the slices that you asked for, with toppings that you ticked | The boxes in an order's reply, open or closed, hold just what the saved answers ask for, and the spare slices that latecomers took. So do the portions that the page works out from them. The ticket's lines count just those pizzas, and give their box numbers | That each person is shown under their own name is only tested |
-| 3. Each half gets the topping that covers the most slices still wanted | That's true of an open order's reply, and of the pizzas that closing saves. No half has a spare slice while someone who'd eat it is waiting, and someone eats from every pizza | Ties, who is served first and which halves share a box are only tested, against a plain planner. The rule doesn't always need the fewest pizzas |
-| 4. Every slice is one person's or is shown as spare | Each half's taken and spare slices add up to half a pizza. The reply's totals and the list of spare portions agree with the boxes | The first screen's cards, which copy those totals, are only tested |
-| 5. A closed order never changes | No mutation changes its pizzas, menu or answers, and its reply has the saved pizzas, with just the latecomers' slices added. Those are the kinds of pizza, box by box, that the call to close it listed | That the page sends the list that the organizer saw is only tested |
-| 6. Nobody else chooses your slices | No mutation lets anyone but a member save an answer, or save one that isn't their own or their guest's. Only they or an organizer can remove it. No mutation lets anyone take or put back a spare slice for someone else | It trusts that a guest's new id is never a member's |
-| 7. Only an organizer starts, edits, calls off or closes an order | No mutation lets anyone else. Starting or editing an order changes no answer and no other order. Calling one off removes it, and leaves the other orders and their answers | That an organizer can is only tested. So are tidying their form into the details that are saved, and refusing to respell a ticked topping |
-| 8. Nobody's answer is left without a topping on the menu | No mutation leaves one so. Making an order's reply reaches none of this program's `panic` calls | That leaves out the store's own checks, and the overflow of a total |
-| 9. Your list of ticks is only sent to you and the organizers | Each list of ticks in the order's reply that a member gets is from an answer of theirs. Someone else's ticks never change whether or how their change to an order is refused | Ticks aren't secret, since a member can work them out from an open order's pizzas. That no other reply or refusal has them is only tested |
-| 10. Someone who hasn't been let in sees no orders or bills, and can't answer or take a slice | Each call about orders, spare slices, bills or payments refuses them, in the same words whatever is saved | That covers the calls that src/outsiders.stet lists, which are all of today's. A new call, and a visitor who isn't signed in, are only tested |
-| 11. The shares add up to the bill, each less than a cent from its exact value | Entering a bill or changing its amounts saves such a share for each member who answered or holds a spare slice, with their and their guests' slices and people | Who pays a leftover cent is only tested, against a plain splitter, and so is the order of accounts. That an order has no further share is left to a check at run time, which adds up all of them |
-| 12. A share changes only when the bill does | No mutation removes a share, or changes its amount unless the bill's amounts change. Entering or correcting a bill keeps every entry, and leaves other orders' bills and shares alone. No mutation takes or puts back a spare slice once there's a bill | |
-| 13. You owe your share, less payments, plus refunds | That's the amount in your own statement, in the organizers' rows and on your first screen, which lists every order where it isn't zero. Statements have the saved entries. Recording adds just the one entry, with its organizer and time, and one tap leaves the member settled. A refund never leaves them owing. Removing takes out just the entry with that number | The organizers' two totals, their list on the first screen, and the order of each list are only tested |
-| 14. Only an organizer changes a bill or an entry | No mutation lets anyone else, or gives an open order a bill. Rule 5 covers these mutations too | The limits on typed amounts are only tested |
-| 15. Only you and the organizers see what you've paid or owe | A member's bill and their first screen's debts have nothing of anyone else's share. The other calls about money refuse a member, in the same words whatever is saved | That no other reply gives a payment away is only tested. Anyone in the club can work out a share from the bill and the slices |
-| 16. A spare slice goes to one person at most | No mutation gives a half more eaters than it has slices, or gives a spare slice to someone with an answer of their own | It trusts the store to make one change at a time. Taps that come at once are tested, in scenes and on the built server |
-| 17. Nobody who answered in time loses a slice or has one moved | In a closed order's reply, each half has the box, the topping and the eaters that were saved at closing, and then its latecomers | |
-| A latecomer's tap does what it says | Taking a slice is accepted just when a member has no answer of their own in a closed order with no bill, that box has that topping to spare, and it keeps within 24 slices and 200 people. It adds that one slice. Putting one back is accepted just when such a member holds one, and removes that one. Neither changes any other table or order, so no answer changes | That each button sends its own box and topping is only tested |
-| The same cash isn't counted twice | Every change to a share's amount or entries raises its revision, and nothing is recorded unless the call has the saved one. An organizer's call that has it is accepted, if there's something to settle, or the amount is a payment or a refund that's due | That the page sends what the organizer saw is only tested |
-| A valid answer is accepted | A member's answer to an open order, for themselves or a guest, is accepted if it ticks something on the menu, there's room, and their form isn't behind. It's saved with its slices and just its ticks that are on the menu, and no other answer changes. They can withdraw it while the order is open, if their screen isn't behind | That an organizer's removal of someone else's is accepted is only tested |
+| 1, 2. You get exactly the slices that you asked for, with toppings that you ticked | An order's boxes, open or closed, hold just what the saved answers ask for, and the spare slices that latecomers took. The page's list of where your slices are agrees with the boxes, and so do the ticket's counts and box numbers | |
+| 3. Each half gets the topping that covers the most slices still wanted | That's true of an open order, and of the pizzas that closing saves. No half has a spare slice while someone who'd eat it still needs one, and someone eats from every pizza | Ties, who is served first and which halves share a box are only tested, against a plain planner. The rule doesn't always give the fewest pizzas |
+| 4. Every slice is one person's or is shown as spare | Each half's taken and spare slices add up to half a pizza. The order's totals and the page's list of spare slices agree with the boxes | The first screen's cards, which copy those totals, are only tested |
+| 5. A closed order's pizzas, menu and answers never change | No call changes them. Closing saves the kinds of pizza, box by box, that the organizer's call listed | |
+| 6. Nobody else chooses your slices | Only a member can save an answer, and only their own or their guest's. Only they or an organizer can remove it. Nobody can take or put back a spare slice for someone else | It trusts that a guest's new id is never a member's |
+| 7. Only an organizer starts, edits, calls off or closes an order | Nobody else can. Starting or editing an order changes no answer and no other order. Calling one off removes it, and leaves the other orders and their answers | That an organizer can is only tested. So are tidying the toppings that they typed, and refusing to respell a ticked one |
+| 8. Nobody's answer is left without a topping on the menu | No call leaves one so. Showing an order never fails one of this program's own checks | That leaves out the store's checks, and a total that's too large to hold |
+| 9. Your list of ticks is only sent to you and the organizers | When a member opens an order, the only ticks that they're sent are their own and their guests'. Someone else's ticks never change whether or how a member's change is refused | Ticks aren't secret, since a member can work them out from an open order's pizzas. That nothing else sends them is only tested |
+| 10. Someone who hasn't been let in sees no orders or bills, and can't answer or take a slice | Each call about orders, spare slices, bills or payments refuses them, in the same words whatever is saved | That covers the calls that src/outsiders.stet lists, which are all of today's. A visitor who isn't signed in is only tested |
+| 11. The shares add up to the bill, each less than a cent from its exact value | Entering a bill or changing its amounts saves such a share for each member who answered or holds a spare slice, counting their guests too | Who pays a leftover cent is only tested, against a plain splitter. That no further share is saved isn't proved, but the sum of all of them is checked whenever a bill changes |
+| 12. A share changes only when the bill does | No call removes a share, or changes its amount unless the bill's amounts change. Entering or correcting a bill keeps every payment and refund, and leaves other orders' bills and shares alone. Once there's a bill, no spare slice is taken or put back | |
+| 13. You owe your share, less payments, plus refunds | That's the amount that you and the organizers are sent, beside the saved payments and refunds. Your first screen gets every order where it isn't zero. Recording adds just one entry, with its organizer and time. Collecting or handing back in one tap leaves the member settled, and a refund never leaves them owing | That removing an entry leaves the member's others is only tested, since the proof doesn't rule out two entries with one number. So are the organizers' two totals, their list on the first screen, and the order of each list |
+| 14. Only an organizer changes a bill or an entry | Nobody else can, and an open order never has a bill. By rule 5, no change to the money alters the pizzas | The limits on typed amounts are only tested |
+| 15. Only you and the organizers see what you've paid or owe | A member's view of a bill, and the debts on their first screen, have nothing of anyone else's share. The other calls about money refuse a member, in the same words whatever is saved | That nothing else gives a payment away is only tested. Anyone in the club can work out a share from the bill and the slices |
+| 16. A spare slice goes to one person at most | No call gives a half more eaters than it has slices, or gives a spare slice to someone with an answer of their own | It trusts the store to make one change at a time. Taps that come at once are tested, on the built server too |
+| 17. Nobody who answered in time loses a slice or has one moved | In a closed order, each half has the box, the topping and the eaters that were saved at closing, and then its latecomers | |
+| A latecomer's tap does what it says | A latecomer is a member with no answer of their own in a closed order. Until it has a bill, they can take a slice just when that box has that topping to spare, within 24 slices each and 200 people. They can put one back just when they hold it. Each tap moves that one slice, and changes nothing else | |
+| Cash isn't recorded from a screen that's behind | A payment or refund is refused if the member's share or entries have changed since the version that the call names, even if they've changed back. Otherwise an organizer's payment is accepted, and so is a refund that's due | An open screen catches up by itself, and then it's the page that has to stop the next press. That's only tested, and REVIEWS.md has a case where it fails. Nothing stops two organizers from recording the same cash in turn |
+| A valid answer is accepted | A member's answer to an open order, for themselves or a guest, is accepted if it ticks something on the menu, there's room, and their form isn't behind. It's saved with its slices and just its ticks that are on the menu, and no other answer changes. They can withdraw it while the order is open, if their screen isn't behind | That an organizer can remove someone else's is only tested |
 
-The proofs of an order's reply rest on the saved rows being valid: each answer fits its menu, each closed order's pizzas serve its answers, and its latecomers hold only slices that were spare. Every mutation is proved to keep them so. Rows that another release saved are checked as the server starts, and it won't start on bad ones. Rules 5 to 8, 14 and 16, that a share changes only with its bill, and the slices in an order that's closing, are also checked at run time on each change. That only an organizer sets someone else's name is checked in that way, and isn't proved.
+The proofs about an order's boxes need the saved data to be valid: each answer fits its menu, each closed order's pizzas serve its answers, and its latecomers hold only slices that were spare. Every call is proved to keep it so. The server also checks that as it starts, and won't start on bad data.
 
-The proofs trust Stet's store, forms and decimals, and that sign-in finds the right person. Accounts are only tested. So is all that the page draws: tests read back its totals, lists, pictures, ticket and payments. Speed is only tested too. With ten years of weekly bills for 30 members, the first screen's debts took 2 ms, or 18 ms if nobody had ever paid.
+Rules 5 to 8, 14 and 16, that a share changes only with its bill, and the slices in an order that's closing, are also checked on each change as the server runs. That only an organizer sets someone else's name is checked in that way, and isn't proved.
+
+The proofs trust Stet's store, forms and decimals, and that sign-in finds the right person. Accounts and roles are only tested, and so is that slices and shares have the right names beside them. Speed is only tested too. With ten years of weekly bills for 30 members, the first screen's debts took 2 ms, or 18 ms if nobody had ever paid.
 
     stet prove --thorough
     stet test --thorough --scripts    # This needs Python 3 and Chromium.
