@@ -25,6 +25,7 @@
 15. Only you and the organizers can see what you've paid or still owe.
 16. A spare slice goes to one person at most, even if two tap at once.
 17. Nobody who answered in time loses a slice, or has one moved to another box or topping.
+18. No entry is recorded, and no slice is moved, by a button that had only just taken another's place.
 
 | Who | May see | May do |
 |-|-|-|
@@ -67,8 +68,8 @@
 - A member with no answer of their own in a closed order is a latecomer, even if they brought guests.
   Each tap takes one spare slice of that topping from that box, or puts one of theirs back. A second
   tap within half a second is taken for a slip, and ignored.
-- A tap is refused with a message if that portion has run out. Any other change since the screen was
-  drawn doesn't matter.
+- A tap is refused with a message if that portion has run out. Apart from rule 18, no other change
+  since the screen was drawn matters.
 - A latecomer has up to 24 slices, and is one of the order's 200 people until they've put all of them back.
 - Their slices show like anyone else's, but they have no ticks to show. The pizzeria's ticket stays the same.
 - Once the order has a bill, even one of 0.00, no slice can be taken or put back.

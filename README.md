@@ -10,6 +10,7 @@ Open http://127.0.0.1:8081, sign in with those, and start an order. That needs N
 - Admins make people organizers on the People screen, and can demote or disable each other.
 - A latecomer takes spare slices on a closed order's screen, and can put them back, until the bill is entered.
 - An organizer enters the bill on a closed order's screen, and records cash on its Payments tab. The first screen lists the orders that aren't settled.
+- Buttons move as people pay and slices go. For **one second** after a button that records cash or moves a slice has taken another button's place, a press on it does nothing, and says so. Scrolling or resizing the window yourself doesn't count as a move.
 - NOTES.md has the rules, who may do what, and one open question. REVIEWS.md has what reviews have found.
 
 ## What's proved and what's tested
@@ -34,6 +35,7 @@ The numbers are those of the rules in NOTES.md. The proofs are about what the se
 | 15. Only you and the organizers see what you've paid or owe | A member's view of a bill, and the debts on their first screen, have nothing of anyone else's share. The other calls about money refuse a member, in the same words whatever is saved | That nothing else gives a payment away is only tested. Anyone in the club can work out a share from the bill and the slices |
 | 16. A spare slice goes to one person at most | No call gives a half more eaters than it has slices, or gives a spare slice to someone with an answer of their own | It trusts the store to make one change at a time. Taps that come at once are tested, on the built server too |
 | 17. Nobody who answered in time loses a slice or has one moved | In a closed order, each half has the box, the topping and the eaters that were saved at closing, and then its latecomers | |
+| 18. A button that has just taken another's place does nothing | Nothing | It's only tested, in Chromium, by mouse, finger and keyboard |
 | A latecomer's tap does what it says | A latecomer is a member with no answer of their own in a closed order. Until it has a bill, they can take a slice just when that box has that topping to spare, within 24 slices each and 200 people. They can put one back just when they hold it. Each tap moves that one slice, and changes nothing else | |
 | Cash isn't recorded from a screen that's behind | A payment or refund is refused if the member's share or entries have changed since the version that the call names, even if they've changed back. Otherwise an organizer's payment is accepted, and so is a refund that's due | An open screen catches up by itself, and then it's the page that has to stop the next press. That's only tested, and REVIEWS.md has a case where it fails. Nothing stops two organizers from recording the same cash in turn |
 | A valid answer is accepted | A member's answer to an open order, for themselves or a guest, is accepted if it ticks something on the menu, there's room, and their form isn't behind. It's saved with its slices and just its ticks that are on the menu, and no other answer changes. They can withdraw it while the order is open, if their screen isn't behind | That an organizer can remove someone else's is only tested |
@@ -54,6 +56,7 @@ The proofs trust Stet's store, forms and decimals, and that sign-in finds the ri
 - The page calls src/overview, orders, answers, organizing, closing, latecomers, bills, payments and debts.stet. The other exports are for accounts.
 - Claims are beside the code that they're about. src/outsiders.stet has those about refusals, src/proofs/ has lemmas, and proofs/found/ has the proofs that `stet prove` saved.
 - site/src/ is the page, which starts in app.stet, and share/ has what both sides use.
+- site/src/steady_button.stet has the button for cash and slices. It measures where buttons are, so any test that opens an order's screen runs in Chromium.
 - The .tests files are the tests. Most begin from the order in src/club.tests.
 - test/ has the scripts that run the built server, and scripts/chromium starts the browser for test/play.sh.
 

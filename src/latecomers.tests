@@ -361,6 +361,7 @@ test "a latecomer puts slices back one at a time, and is then out of the order" 
       "Find your 2 slices", "Box 1 1 × Ham", "Box 2 1 × Olive",
     ]
     tab.click("Put one back: Ham, box 1")
+    wait(2s)  // The olive's button has taken the ham's place.
     tab.click("Put one back: Olive, box 2")
     expect panel(tab) == ["You aren't in this order", "Box 1 2 × Ham", "Box 2 4 × Olive"]
     expect tab.texts(css(".shares")) == ["Ann 5 Bo 1 Spare 2", "Cy 2 Bo 2 Spare 4"]

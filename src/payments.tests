@@ -236,6 +236,7 @@ test "an organizer collects, hands back and removes a mistake" with test_tabs {
     expect tab.is_visible("A refund can't be more than the 5.00 that's due.")
     tab.type("Amount", "5")
     tab.click("Record a refund")
+    wait(2s)  // Cy's button has taken another's place.
     tab.click("Hand back 4.00: cy@example.com")
 
     tab.click("Entries: bo@example.com")

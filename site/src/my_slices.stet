@@ -8,6 +8,7 @@ import ../../src/answers
 import ../../src/latecomers
 import ../../src/orders { OrderPage }
 import ./choice_fields { SliceStepper, ToppingTicks }
+import ./steady_button { SteadyButton }
 
 pub view MySlices(order: OrderPage, is_billed: Bool) {
   live me = order.eaters.first_where(eater => eater.is_mine and eater.host is none)
@@ -49,14 +50,14 @@ view FinalSlices(order: OrderPage, me: Eater?, is_billed: Bool) {
     <Portions portions={portions_for(order.boxes, eater.id)}>
       view button(portion) {
         if @may_tap {
-          <button
-            aria-label="Put one back: {portion.topping}, box {portion.box_number}"
-            on.click={
+          <SteadyButton
+            label="Put one back: {portion.topping}, box {portion.box_number}"
+            on.press={
               await Server.latecomers.put_back(order.id, portion.box_number, portion.topping)
             }
           >
             "Put one back"
-          </button>
+          </SteadyButton>
         }
       }
     </Portions>
@@ -77,14 +78,14 @@ view SpareSlices(order: OrderPage, may_tap: Bool) {
     <Portions portions={spare_portions(order.boxes)}>
       view button(portion) {
         if may_tap {
-          <button
-            aria-label="Take one {portion.topping} from box {portion.box_number}"
-            on.click={
+          <SteadyButton
+            label="Take one {portion.topping} from box {portion.box_number}"
+            on.press={
               await Server.latecomers.take_slice(order.id, portion.box_number, portion.topping)
             }
           >
             "Take one"
-          </button>
+          </SteadyButton>
         }
       }
     </Portions>

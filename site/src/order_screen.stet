@@ -11,6 +11,7 @@ import ./layout { Shell }
 import ./my_slices { MySlices }
 import ./organizer_tools { OrganizerButtons, YetToAnswer }
 import ./payments_table { Payments }
+import ./steady_button { watch_buttons }
 import ./ticket { Ticket }
 
 table Section | label: Str {
@@ -29,6 +30,8 @@ view OrderScreen(id: Text, edit show: Section = :boxes) at "/orders/{id}" in She
     .filter(it => it != :ticket or @order.closed is not none)
     .filter(it => it != :payments or (@billing.may_organize and @billing.bill is not none))
   live shown = if @sections.has(@show) { @show } else { Section.boxes }
+
+  task watch { watch_buttons() }
 
   <title>{@order.details.title}</title>
   <Heading order={@order}/>

@@ -7,6 +7,7 @@ import ../../src/payments { Payer }
 import ../../src/people { Person }
 import ./entries_dialog { EntriesDialog }
 import ./money_parts { BalanceBadge, coverage }
+import ./steady_button { SteadyButton }
 
 data Row { id: Text, name: Text, email: Text, is_disabled: Bool, payer: Payer }
 
@@ -87,12 +88,12 @@ view RowButtons(row: Row, on.open) {
 
   <div class="row payer-buttons">
     if @owed != 0 {
-      <button
-        aria-label="{@words}: {row.email}"
-        on.click={await Server.payments.settle(@decision.seen)}
+      <SteadyButton
+        label="{@words}: {row.email}"
+        on.press={await Server.payments.settle(@decision.seen)}
       >
         {@words}
-      </button>
+      </SteadyButton>
     }
     <button
       class="ghost icon end"
