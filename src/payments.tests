@@ -318,3 +318,53 @@ test "in a large club, the totals cover every page, and a search finds anyone" w
     expect becomes_true(2s, () => on_screen(tab) == ["58.00", "0.00", "m10", "Settled"])
   })
 }
+
+// ## Enter in the Amount field
+
+fn form_error(tab: BrowserTab) -> Text { tab.texts(css(".form-error")).join(" ") }
+
+test "a typed payment isn't saved as a refund when money falls due before Enter" with test_tabs {
+  play(() => {
+    (night, pat) = (billed_night(), organizer("Pat"))
+    night.record("Ann", :payment, 15.00)
+    tab = open_payments(night.olga, night)
+    tab.click("Entries: ann@example.com")
+    tab.type("Amount", "2.00")
+    if each(true, false) {
+      set_bill(pat, night.id, 20.00, 6.00)
+    } else {
+      pat.send(Server.payments.record(night.seen("Ann"), :payment, 5.00))
+    }
+
+    for has_changed in [true, false] {
+      wait(2s)
+      tab.press("enter")
+      expect night.owed()[0] == -3.00 and tab.value("Amount") == "2.00"
+      expect form_error(tab).contains("Choose")
+        and form_error(tab).contains("changed") == has_changed
+    }
+
+    tab.click("Record a payment")
+    expect night.owed()[0] == -5.00
+  })
+}
+
+test "Enter asks which it is when money is due, and otherwise records a payment" with test_tabs {
+  play(() => {
+    night = billed_night()
+    night.record("Ann", :payment, 17.00)
+    set_bill(night.olga, night.id, 20.00, 6.00)
+    tab = open_payments(night.olga, night)
+    tab.click("Entries: ann@example.com")
+    tab.type("Amount", "5.00")
+    tab.press("enter")
+    expect night.owed() == [-5.00, 8.00, 6.00] and form_error(tab).contains("Choose")
+    tab.click("Record a refund")
+    expect night.owed() == [0.00, 8.00, 6.00]
+
+    tab.click("Entries: bo@example.com")
+    tab.type("Amount", "3.00")
+    tab.press("enter")
+    expect night.owed() == [0.00, 5.00, 6.00]
+  })
+}
