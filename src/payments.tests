@@ -368,3 +368,46 @@ test "Enter asks which it is when money is due, and otherwise records a payment"
     expect night.owed() == [0.00, 5.00, 6.00]
   })
 }
+
+table Sending | how: Str           | is_key: Bool {
+  enter       | "enter"            | true
+  shift_enter | "shift+enter"      | true
+  payment     | "Record a payment" | false
+  refund      | "Record a refund"  | false
+}
+
+test "however a typed amount is sent, only the refund's own button gives money back"
+    with test_tabs {
+  set_time_limit(5m)
+  play(() => {
+    night = billed_night()
+    night.record("Ann", :payment, 12.00)
+
+    // With these bills, Ann owes 5.00, is settled, or gets back 5.00.
+    set_bill(night.olga, night.id, each(30.00, 10.00), 6.00)
+    tab = open_payments(night.olga, night)
+    tab.click("Entries: ann@example.com")
+    tab.type("Amount", "2.00")
+    set_bill(night.olga, night.id, each(30.00, 20.00, 10.00), 6.00)
+    (is_due, sending) = (night.owed()[0] < 0, each(Sending.all))
+
+    // The first try may be stopped because of the change.
+    for _ in 0..2 {
+      wait(2s)
+      if not tab.is_visible("Amount") { break }
+      if sending.is_key {
+        tab.press_in("Amount", sending.how)
+      } else if tab.is_visible(sending.how) {
+        tab.click(sending.how)
+      }
+    }
+
+    expected: List<EntryKind> = match sending {
+      :payment => [:payment]
+      :refund => if is_due { [:refund] } else { [] }
+      :enter | :shift_enter => if is_due { [] } else { [:payment] }
+    }
+
+    expect night.statements()[0].entries[1..].map(entry => entry.kind) == expected
+  })
+}

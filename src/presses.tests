@@ -310,6 +310,19 @@ test "a Collect waits a second when a slow dialog closes over it" {
   })
 }
 
+test "Record a refund waits a second when it takes the place of Record a payment" {
+  set_time_limit(2m)
+  play(() => {
+    night = billed_night()
+    night.record("Ann", :payment, 15.00)
+    tab = night.olga.open_tab("{night.path()}?show=payments")
+    tab.resize(320, 700)
+    tab.click("Entries: ann@example.com")
+    tab.type("Amount", "2.00")
+    check_presses(night, tab, each(Hand.all), () => set_bill(night.olga, night.id, 20.00, 6.00))
+  })
+}
+
 test "a Take one waits a second when the order closes on someone who is answering" {
   set_time_limit(2m)
   play(() => {
