@@ -26,6 +26,7 @@
 16. A spare slice goes to one person at most, even if two tap at once.
 17. Nobody who answered in time loses a slice, or has one moved to another box or topping.
 18. No entry is recorded, and no slice is moved, by a button that had only just taken another's place.
+19. A refund is only recorded by a button that says it gives money back.
 
 | Who | May see | May do |
 |-|-|-|
@@ -91,6 +92,8 @@
   what's due. An organizer can record their own.
 - A typed payment or refund stops at 99,999.99. One tap still records all that's owed or due, even if
   that's more.
+- Enter in the Amount field records a payment. If money is due, so that a refund is on offer too, it
+  records nothing and asks the organizer to choose. A refusal keeps what they typed.
 - An organizer can remove any entry, after confirming. The member's other entries stay.
 - Recording for a member is refused if their share or entries have changed since the organizer's screen
   showed them, even if they've been changed back.

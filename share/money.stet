@@ -8,3 +8,5 @@ pub type Amount = Money where 0 <= it <= 99_999.99, "Enter an amount from 0.00 t
 pub type Cash = Money where 0 < it <= 99_999.99, "Enter an amount from 0.01 to 99,999.99."
 
 pub type EntryKind = payment | refund
+
+pub const choose_a_kind = "Choose “Record a payment” or “Record a refund”."

@@ -37,6 +37,9 @@ hgroup .badge { flex-shrink: 1; white-space: normal }
 .payments strong, .payments .detail, .payer { overflow-wrap: anywhere }
 .payer-buttons { flex-wrap: nowrap }
 
+/* It grows downward, so that a message at its foot doesn't move its buttons. */
+dialog.payer { margin-top: 10dvh; max-height: 85dvh }
+
 /* On a phone, all four tabs fit, and a member's buttons are large enough to tap. */
 @media (width < 30rem) {
   .order [role=tablist]:has(> :nth-child(4)) { gap: 0; justify-content: space-between }

@@ -41,7 +41,7 @@ pub type Call =
   | set_bill(order_id: Text, change: Edit<Bill?>)
   | payments(order_id: Text)
   | settle(seen: Seen<Standing>)
-  | record(seen: Seen<Standing>, kind: EntryKind, amount: Cash)
+  | record(seen: Seen<Standing>, kind: EntryKind?, amount: Cash)
   | remove_entry(order_id: Text, member_id: Text, number: Int)
   | debts
 

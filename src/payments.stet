@@ -3,7 +3,7 @@ import calls { Seen }
 import unicode
 import server/backend { Tx, User }
 import server/private_rows { Private }
-import ../share/money { Cash, EntryKind, Money }
+import ../share/money { Cash, EntryKind, Money, choose_a_kind }
 import ./access { Viewer }
 import ./account
 import ./bills { Statement }
@@ -76,34 +76,43 @@ export mutation settle(user: User, edit db: State, edit tx: Tx, seen: Seen<Stand
   save(edit db, seen.value, with_entry(share, kind, owed.abs(), organizer, tx.now))
 }
 
+// `kind` is none if the organizer pressed Enter, and not the button for either kind.
 export mutation record(
   user: User,
   edit db: State,
   edit tx: Tx,
   seen: Seen<Standing>,
-  kind: EntryKind,
+  kind: EntryKind?,
   amount: Cash,
 ) {
   spec shown = seen.value
-  claim if may_record(user, old db, seen) and (kind is :payment or amount <= -shown.owed) {
-    succeeds
+  claim if may_record(user, old db, seen) {
+    succeeds == match kind {
+      some(:payment) => true
+      some(:refund) => amount <= -shown.owed
+      none => shown.owed >= 0
+    }
   }
 
-  claim if succeeds { has_added(db, old db, shown, kind, amount, user.id, tx.now) }
+  // Money is only given back if that's what was chosen.
+  claim if succeeds {
+    has_added(db, old db, shown, kind else :payment, amount, user.id, tx.now)
+  }
 
   // A refund never leaves someone owing.
-  claim if succeeds and kind is :refund {
+  claim if succeeds and kind is some(:refund) {
     db.share(shown.order_id, shown.member_id) is some(share) and share.cents_owed() <= 0
   }
 
   organizer = access.organizer(user)
   share = unchanged_share(db, organizer, seen)
   due = max(-share.owed(), 0)
-  if kind is :refund and amount > due {
+  if kind is none and due > 0 { fail calls.invalid(choose_a_kind) }
+  if kind is some(:refund) and amount > due {
     fail calls.invalid("A refund can't be more than the {due} that's due.", field: "amount")
   }
 
-  save(edit db, seen.value, with_entry(share, kind, amount, organizer, tx.now))
+  save(edit db, seen.value, with_entry(share, kind else :payment, amount, organizer, tx.now))
 }
 
 // An entry never changes, so its number is all that the organizer needs to have seen.

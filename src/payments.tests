@@ -328,6 +328,7 @@ test "a typed payment isn't saved as a refund when money falls due before Enter"
     (night, pat) = (billed_night(), organizer("Pat"))
     night.record("Ann", :payment, 15.00)
     tab = open_payments(night.olga, night)
+    tab.resize(each(1280, 390, 320), 800)
     tab.click("Entries: ann@example.com")
     tab.type("Amount", "2.00")
     if each(true, false) {
@@ -355,6 +356,7 @@ test "Enter asks which it is when money is due, and otherwise records a payment"
     night.record("Ann", :payment, 17.00)
     set_bill(night.olga, night.id, 20.00, 6.00)
     tab = open_payments(night.olga, night)
+    tab.resize(each(1280, 390, 320), 800)
     tab.click("Entries: ann@example.com")
     tab.type("Amount", "5.00")
     tab.press("enter")

@@ -302,8 +302,11 @@ test "a Collect waits a second when a slow dialog closes over it" {
   play(() => {
     night = billed_night()
     tab = night.olga.open_tab("{night.path()}?show=payments")
-    tab.resize(768, 970)
-    tab.click("Entries: cy@example.com")
+    tab.resize(768, 700)
+
+    // This puts Ann's button beneath the dialog's.
+    tab.scroll_by(css("h1"), 0.0, 135.0)
+    tab.click("Entries: bo@example.com")
     tab.type("Amount", "1")
     tab.set_network(:late_request(800ms))
     check_presses(night, tab, :finger, () => tab.tap("Record a payment"))

@@ -2,10 +2,12 @@
 import calls
 import icons { Icon }
 import widgets/dialog { Dialog }
+import ../../share/money { choose_a_kind }
 import ../../src/bills { EntryLine }
 import ../../src/payments { Payer }
 import ./layout { Field }
 import ./money_parts { BalanceBadge, EntryList, coverage }
+import ./steady_button { SteadyButton }
 
 pub view EntriesDialog(payer: Payer, email: Text, on.close) {
   live decision = calls.deciding_on(payer.standing)
@@ -27,7 +29,15 @@ pub view EntriesDialog(payer: Payer, email: Text, on.close) {
   <Dialog class="payer" aria-label="Payments of {payer.name}" on.close={on.close()}>
     <form
       on.submit={
-        await Server.payments.record(@decision.seen, form)
+        await Server.payments.record(@decision.seen, form) catch refusal {
+          // The change may have brought a second button.
+          if refusal.code == "changed_elsewhere" and @statement.owed < 0 {
+            fail calls.invalid("{refusal.message} {choose_a_kind}")
+          }
+
+          fail refusal
+        }
+
         on.close()
       }
     >
@@ -45,12 +55,21 @@ pub view EntriesDialog(payer: Payer, email: Text, on.close) {
         autofocus
       />
       <footer>
+        // Enter presses a form's first button, so this one chooses neither kind.
+        <button class="sr-only" tabindex="-1" aria-hidden="true">"Enter"</button>
         if @statement.owed < 0 {
-          <button class="primary" name="kind" value="refund">"Record a refund"</button>
+          <SteadyButton class="primary" label="Record a refund" name="kind" value="refund">
+            "Record a refund"
+          </SteadyButton>
         }
-        <button class.primary={@statement.owed >= 0} name="kind" value="payment">
+        <SteadyButton
+          class.primary={@statement.owed >= 0}
+          label="Record a payment"
+          name="kind"
+          value="payment"
+        >
           "Record a payment"
-        </button>
+        </SteadyButton>
         <button type="button" on.click={on.close()}>"Close"</button>
       </footer>
       <EntryList entries={@statement.entries}>

@@ -6,13 +6,12 @@ import page { Rect }
 const time_to_notice = 1s
 const too_soon = "That button had only just appeared there, so nothing was done. Look again."
 
-// The screen has to run `watch_buttons`.
+// In a form, it's a submit button. Its screen has to run `watch_buttons`.
 pub view SteadyButton(label: Text, children: view(), on.press, ...button) {
   live is_new = take_over.running_for(label)
   var was_new_at_press = false
 
   <button
-    type="button"
     aria-label={label}
     // Without this, the page would drop the second half of a double tap and not say so.
     data-allow-double-press={if @is_new { "" }}
@@ -21,7 +20,10 @@ pub view SteadyButton(label: Text, children: view(), on.press, ...button) {
     on.click={
       is_early = @is_new or @was_new_at_press
       @was_new_at_press = false
-      if is_early { fail calls.invalid(too_soon) }
+      if is_early {
+        event.prevent_default()
+        fail calls.invalid(too_soon)
+      }
       await on.press()
     }
     ...
@@ -50,7 +52,7 @@ fn Place.replaces(self, other: Place) -> Bool {
 
 var places: List<Place> = []
 
-// A place may be left in one draw, and taken in a later one.
+// A place on the page may be left in one draw, and taken in a later one.
 var vacant: List<(Place, MonotonicTime)> = []
 
 // Follows every button for as long as the calling task lasts.
@@ -74,7 +76,10 @@ fn note_moves() {
     if left.any(((other, _)) => place.replaces(other)) { take_over(place.label) }
   }
 
-  @vacant = left.filter(((other, _)) => not drawn.any(place => place.box.overlaps(other.box)))
+  @vacant = left.filter(((other, _)) => {
+    not other.is_in_dialog and not drawn.any(place => place.box.overlaps(other.box))
+  })
+
   @places = drawn
 }
 
