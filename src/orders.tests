@@ -1,5 +1,5 @@
 import test_tabs { css }
-import server/scenarios { becomes_true }
+import server/scenarios { becomes_true, wait }
 import ./club { ask, bring, busy_night, member, organizer, start_order }
 import ./main { play }
 import ./people { invited }
@@ -115,5 +115,23 @@ test "once an order is large, more guests add little to anyone else's screens"
     }
 
     for i in 0..addresses.size { expect sizes[1][i] - sizes[0][i] < 50 }
+  })
+}
+
+// ## Searching who eats what
+
+test "a search keeps its box when the order drops to ten people" with scenarios, test_tabs {
+  play(() => {
+    (night, dee) = (busy_night(), member("Dee"))
+    ask(dee, night.id, 1, ["Ham"])
+    for _ in 0..7 { bring(night.bo, night.id, "Gus", 1, ["Ham"]) }
+    tab = night.cy.open_tab("{night.path()}?show=eaters")
+    tab.type("Find someone", "Ann")
+    dee.open_tab(night.path()).click("Count me out")
+    wait(2s)
+    expect tab.texts(css(".stats dd"))[1] == "10" and tab.texts(css("tbody strong")) == ["Ann"]
+    expect tab.is_visible("Find someone") and tab.value("Find someone") == "Ann"
+    tab.type("Find someone", "")
+    expect becomes_true(2s, () => tab.count(css("tbody strong")) == 10)
   })
 }
