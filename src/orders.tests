@@ -1,5 +1,7 @@
+import calls { Seen }
 import test_tabs { css }
 import server/scenarios { becomes_true, wait }
+import ./answers
 import ./club { ask, bring, busy_night, member, organizer, start_order }
 import ./main { play }
 import ./people { invited }
@@ -133,5 +135,36 @@ test "a search keeps its box when the order drops to ten people" with scenarios,
     expect tab.is_visible("Find someone") and tab.value("Find someone") == "Ann"
     tab.type("Find someone", "")
     expect becomes_true(2s, () => tab.count(css("tbody strong")) == 10)
+  })
+}
+
+test "as people come and go, everyone is listed unless the search can be seen"
+    with scenarios, test_tabs {
+  set_time_limit(5m)
+  play(() => {
+    olga = organizer()
+    id = start_order(olga)
+    for n in 1..=11 { bring(olga, id, "Gus {n}", 1, ["Ham"]) }
+    tab = olga.open_tab("/orders/{id}?show=eaters")
+    search = each("Gus 1", "nobody", " ", "")
+    tab.type("Find someone", search)
+
+    // The first change may come before the search has been applied.
+    wait(each(0s, 1s))
+    var people = 11
+    for next in [10, 11, 2, 0, 1] {
+      for _ in next..people {
+        olga.send(Server.answers.remove(id, Seen.of(olga.send(Server.orders.one(id)).eaters[0])))
+      }
+
+      for _ in people..next { bring(olga, id, "Hal", 1, ["Ham"]) }
+      people = next
+      wait(2s)
+      if people > 10 or search != "" {
+        expect tab.is_visible("Find someone") and tab.value("Find someone") == search
+      } else {
+        expect not tab.is_visible("Find someone") and tab.count(css("tbody strong")) == people
+      }
+    }
   })
 }
