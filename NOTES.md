@@ -27,6 +27,7 @@
 17. Nobody who answered in time loses a slice, or has one moved to another box or topping.
 18. No entry is recorded, and no slice is moved, by a button that had only just taken another's place.
 19. A refund is only recorded by a button that says it gives money back.
+20. A list never hides people behind a search that can't be seen.
 
 | Who | May see | May do |
 |-|-|-|
@@ -50,6 +51,7 @@
   There's no limit on one member's guests, apart from the order's own.
 - An order has up to 20 toppings and 200 people, a pizza up to 24 slices, and a person asks for 1 to 24.
 - An order's screen draws its first 60 boxes, and has a button for the rest.
+- "Who eats what" and Payments have a search box if they have over 10 people, or while it has text in it.
 - An answer is saved with just its ticks that are on the menu at the time, and is refused if none are.
 - The form offers a member's last answer, if it's to one of the 20 newest orders. Nothing is ordered
   until they send it. Taking spare slices isn't an answer.

@@ -37,6 +37,7 @@ The numbers are those of the rules in NOTES.md. The proofs are about what the se
 | 17. Nobody who answered in time loses a slice or has one moved | In a closed order, each half has the box, the topping and the eaters that were saved at closing, and then its latecomers | |
 | 18. A button that has just taken another's place does nothing | Nothing | It's only tested, in Chromium, by mouse, finger and keyboard |
 | 19. Only a button that says so gives money back | A typed amount is only saved as a refund if the call asks for one. A call that names neither kind is a payment, and is refused while money is due | That Enter names neither, and that each button names its own, is only tested |
+| 20. No list hides people behind an unseen search | Nothing | It's only tested |
 | A latecomer's tap does what it says | A latecomer is a member with no answer of their own in a closed order. Until it has a bill, they can take a slice just when that box has that topping to spare, within 24 slices each and 200 people. They can put one back just when they hold it. Each tap moves that one slice, and changes nothing else | |
 | Cash isn't recorded from a screen that's behind | A payment or refund is refused if the member's share or entries have changed since the version that the call names, even if they've changed back. Otherwise an organizer's payment is accepted, and so is a refund that's due | An open screen catches up by itself, and then it's the page that has to stop the next press. That's only tested, and REVIEWS.md has a case where it fails. Nothing stops two organizers from recording the same cash in turn |
 | A valid answer is accepted | A member's answer to an open order, for themselves or a guest, is accepted if it ticks something on the menu, there's room, and their form isn't behind. It's saved with its slices and just its ticks that are on the menu, and no other answer changes. They can withdraw it while the order is open, if their screen isn't behind | That an organizer can remove someone else's is only tested |

@@ -3,6 +3,7 @@ import extra/data_table
 import ../../share/boxes { Portion, portions_for }
 import ../../src/access { Eater }
 import ../../src/orders { OrderPage }
+import ./find_someone { FindSomeone }
 import ./my_slices { Portions }
 import ./remove_button { RemoveButton }
 
@@ -15,7 +16,7 @@ pub view EaterTable(order: OrderPage) {
   ]
   live table = data_table.table(order.eaters, eater => eater.id, @columns, default_sort: "name")
 
-  if order.eaters.size > 10 { <data_table.Search table={@table} label="Find someone"/> }
+  <FindSomeone table={@table}/>
   <data_table.Table
     table={@table}
     label="Who eats what"

@@ -6,6 +6,7 @@ import extra/data_table
 import ../../src/payments { Payer }
 import ../../src/people { Person }
 import ./entries_dialog { EntriesDialog }
+import ./find_someone { FindSomeone }
 import ./money_parts { BalanceBadge, coverage }
 import ./steady_button { SteadyButton }
 
@@ -55,7 +56,7 @@ view PayerTable(rows: List<Row>) {
   // The dialog is outside its row, which may move to another page as entries come and go.
   var open_id: Text? = none
 
-  if rows.size > 10 { <data_table.Search table={@table} label="Find someone"/> }
+  <FindSomeone table={@table}/>
   <data_table.Table table={@table} label="Who has paid" class="in-pane">
     view cell(row, field) {
       statement = row.payer.statement
