@@ -140,3 +140,21 @@ test "closing leads to the ticket, which counts the pizzas of each kind" with te
     expect tab.copied() == "4 pizzas, 8 slices to a pizza:\n{lines.join("\n")}"
   })
 }
+
+test "the copied order gives the pizzeria the box numbers" with test_tabs {
+  play(() => {
+    olga = organizer()
+    id = start_order(olga)
+    ask(member("Ann"), id, 20, ["Ham"])
+    ask(member("Cy"), id, 4, ["Olive"])
+    close_order(olga, id)
+    tab = olga.open_tab("/orders/{id}?show=ticket")
+    tab.click("Copy as text")
+    expect tab.copied() == """
+      3 pizzas, 8 slices to a pizza:
+      2 × Whole Ham (Boxes 1, 2)
+      1 × Half Ham, half Olive (Box 3)
+      Please number the boxes.
+      """
+  })
+}
