@@ -3,7 +3,7 @@ import test_tabs { css }
 import server/scenarios { becomes_true, kill, start, wait }
 import ./answers
 import ./club {
-  ask, busy_night, close_order, eater_named, first_choice, member, organizer, start_order,
+  ask, bring, busy_night, close_order, eater_named, first_choice, member, organizer, start_order,
 }
 import ./main { play }
 
@@ -156,5 +156,35 @@ test "the copied order gives the pizzeria the box numbers" with test_tabs {
       1 × Half Ham, half Olive (Box 3)
       Please number the boxes.
       """
+  })
+}
+
+// Each box's number and its pizza, as a pizzeria that followed the copied order would pack them.
+fn packed_from(copied: Str) -> List<(Int, Text)> {
+  lines = copied.lines()
+  lines[1..lines.size - 1].flat_map(line => {
+    (count, some(rest)) = line.cut_text(" × ") else return []
+    (pizza, some(boxes)) = rest.cut_text(" (Box") else return []
+    numbers =
+      boxes.words().list()[..].filter_map(word => word.replace(",", "").replace(")", "").to_int())
+    expect count == "{numbers.size}"
+    numbers.map(number => (number, Text(pizza)))
+  })
+}
+
+test "whatever is ordered, the copied text puts each pizza in the box that members look in"
+    with test_tabs {
+  set_time_limit(5m)
+  play(() => {
+    olga = organizer()
+    id = start_order(olga)
+    bring(olga, id, "Gus", each(1, 12, 24), ["Cheese"])
+    for _ in 0..each(0, 1, 4) { bring(olga, id, "Hal", 19, ["Ham"]) }
+    if each(true, false) { bring(olga, id, "Ida", 3, ["Olive"]) }
+    close_order(olga, id)
+    tab = olga.open_tab("/orders/{id}?show=ticket")
+    tab.click("Copy as text")
+    expect packed_from(tab.copied() else "").sorted()
+      == olga.send(Server.orders.one(id)).boxes.map(box => (box.number, box.name()))
   })
 }
