@@ -59,6 +59,8 @@
   Slices and ticks that a member hasn't sent may be lost at a reload.
 - If the pizzas or the totals change while the organizer confirms, the order stays open and they're told.
 - An order with no answers can't be closed, and the pizzeria's ticket only appears once it is closed.
+- "Copy as text" ends each pizza's line with its boxes in parentheses, as the ticket words them. Its
+  last line is "Please number the boxes."
 - A topping can leave an open order's menu unless it's all that someone would eat. The organizer is told who.
 - Names that differ only in case or spacing are one topping. Once someone in an order has ticked it,
   an edit that respells it is refused.

@@ -137,7 +137,13 @@ test "closing leads to the ticket, which counts the pizzas of each kind" with te
       and tab.texts(css(".ticket strong")) == lines
     expect tab.texts(css(".ticket small")) == ["Boxes 1, 2", "Box 3", "Box 4"]
     tab.click("Copy as text")
-    expect tab.copied() == "4 pizzas, 8 slices to a pizza:\n{lines.join("\n")}"
+    expect tab.copied() == """
+      4 pizzas, 8 slices to a pizza:
+      2 × Whole Cheese (Boxes 1, 2)
+      1 × Whole Ham (Box 3)
+      1 × Half Olive, half Cheese (Box 4)
+      Please number the boxes.
+      """
   })
 }
 

@@ -66,7 +66,8 @@ pub view Ticket(order: OrderPage) {
   }
 
   fn copy_order() {
-    if await Clipboard.write("{@total}:\n{@lines.map(line => line.wording()).join("\n")}") {
+    listed = @lines.map(line => "{line.wording()} ({line.boxes()})").join("\n")
+    if await Clipboard.write("{@total}:\n{listed}\nPlease number the boxes.") {
       toasts.show("The order has been copied.", kind: :success)
     } else {
       toasts.show("This browser wouldn't copy it.", kind: :error)
