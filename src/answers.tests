@@ -1,5 +1,6 @@
 import test_tabs { css }
 import server/scenarios { anonymous, kill, start, wait }
+import ../share/menu { Topping }
 import ./account { joined }
 import ./club {
   ask, bring, close_order, give_seconds, busy_night, eater_named, first_choice, member, organizer,
@@ -143,6 +144,20 @@ test "last time's answer isn't offered if this menu has none of it" {
     id = night.olga.send(Server.organizing.start(Setup(game_night(["Olive", "Corn"]))))
     expect night.ann.send(Server.orders.one(id)).usual is none
     expect night.bo.send(Server.orders.one(id)).usual == Choice { slices: 3, toppings: ["Olive"] }
+  })
+}
+
+test "last time's ticks are offered as the new menu spells them" with test_tabs {
+  play(() => {
+    (olga, cy) = (organizer(), member("Cy"))
+    ask(cy, start_order(olga), 2, ["Ham", "Olive"])
+    (toppings, ticks): (List<Topping>, List<Topping>) =
+      each((["ham", "Olive"], ["ham", "Olive"]), (["HAM", "Cheese"], ["HAM"]))
+    id = olga.send(Server.organizing.start(Setup(game_night(toppings))))
+    tab = cy.open_tab("/orders/{id}")
+    expect tab.value("Slices") == "2" and toppings.filter(it => tab.is_checked(it)) == ticks
+    tab.click("Count me in")
+    expect eater_named(cy, id, "Cy").choice == Choice { slices: 2, toppings: ticks }
   })
 }
 
