@@ -1,11 +1,15 @@
 // What an organizer offers, and what people choose from it. A form shows the message that follows
 // each `where`.
+import unicode
 
 pub const max_toppings = 20
 
 // A topping is known by its name. So it can't be renamed into something that nobody ticked.
 pub type Topping = Text
   where not it.is_blank() and it.char_count() <= 40, "Keep a topping's name to 40 characters."
+
+// Names that differ only in case or spacing have the same key, and mean the same topping.
+pub fn topping_key(name: Str) -> Text { unicode.name_key(unicode.words(name).join(" ")) }
 
 pub type Toppings = List<Topping> where 1 <= it.size <= max_toppings, "List from 1 to 20 toppings."
 
@@ -29,16 +33,25 @@ pub fn Choice.fits(self, menu: Menu) -> Bool {
   @toppings.any(topping => menu.toppings.has(topping))
 }
 
-// It has the same number of slices, every tick that's on the menu, and no other tick.
+// One of the ticks is for that topping, however each is spelled.
+pub spec fn Choice.accepts(self, topping: Str) -> Bool {
+  any tick in @toppings { topping_key(tick) == topping_key(topping) }
+}
+
+pub spec fn Choice.accepts_some_of(self, menu: Menu) -> Bool {
+  any topping in menu.toppings { @accepts(topping) }
+}
+
+// It has the same number of slices, and ticks just the menu's toppings that `given` accepts.
 pub spec fn Choice.is_as_given(self, given: Choice, menu: Menu) -> Bool {
   @slices == given.slices and every topping: Topping {
-    @toppings.has(topping) == (given.toppings.has(topping) and menu.toppings.has(topping))
+    @toppings.has(topping) == (given.accepts(topping) and menu.toppings.has(topping))
   }
 }
 
 // Keeps just the ticks that are on the menu, in its order. Returns none if that leaves nothing.
 pub fn Choice.limited_to(self, menu: Menu) -> Choice? {
-  claim (result is not none) == @fits(menu)
+  claim (result is not none) == @accepts_some_of(menu)
   claim if result is some(kept) { kept.is_as_given(self, menu) }
 
   toppings = try Ticks.of(menu.toppings.filter(topping => @toppings.has(topping)))

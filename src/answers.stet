@@ -13,7 +13,9 @@ pub const max_eaters = 200
 
 // It's from a member, to an open order, and ticks something on that order's menu.
 spec fn is_valid(choice: Choice, user: User, db: State, order_id: Str) -> Bool {
-  user.role > Role.waiting.rank() and db.open_menu(order_id) is some(menu) and choice.fits(menu)
+  user.role > Role.waiting.rank()
+    and db.open_menu(order_id) is some(menu)
+    and choice.accepts_some_of(menu)
 }
 
 spec fn has_room(db: State, order_id: Str) -> Bool { db.answers.count_in(:under(order_id)) < 200 }

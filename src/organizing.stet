@@ -1,11 +1,11 @@
 // What an organizer does to an order.
 import calls { Edit, Seen }
 import server/backend { Tx, User }
-import ../share/menu { Menu }
+import ../share/menu { Menu, topping_key }
 import ./access { Eater }
 import ./orders { Summary }
 import ./records { Order }
-import ./setup { Setup, topping_key }
+import ./setup { Setup }
 import ./state { State }
 
 // A club mostly orders from the same place, so a new order begins from the last one.

@@ -1,6 +1,6 @@
 import test_tabs { css }
 import server/scenarios { TestClient, becomes_true, wait }
-import ../share/menu { Topping }
+import ../share/menu { Choice, Topping }
 import ./account { joined }
 import ./club {
   ask, busy_night, call_off, close_order, member, organizer, set_toppings, start_order,
@@ -149,6 +149,54 @@ test "however a ticked topping is spelled in an edit, the menu has it once and i
         }
       }
     }
+  })
+}
+
+test "however two menus spell a topping, a last answer's tick carries over, and no other" {
+  play(() => {
+    olga = organizer()
+    for ticked in spellings {
+      for other in spellings {
+        ask(olga, olga.send(Server.organizing.start(Setup(game_night([ticked])))), 3, [ticked])
+        id = olga.send(Server.organizing.start(Setup(game_night(["Hot jalapeno", other]))))
+        expect olga.send(Server.orders.one(id)).usual == Choice { slices: 3, toppings: [other] }
+      }
+    }
+  })
+}
+
+test "a tick that hasn't been sent outlasts a respelling, and can still be taken back"
+    with test_tabs {
+  set_time_limit(2m)
+  play(() => {
+    (olga, ann, is_for_guest) = (organizer(), member("Ann"), each(false, true))
+    id = start_order(olga)
+    if is_for_guest { ask(ann, id, 1, ["Cheese"]) }
+    tab = ann.open_tab("/orders/{id}")
+    if is_for_guest {
+      tab.click("Add a guest")
+      tab.type("Their name", "Gus")
+    }
+
+    for topping in ["Ham", "Olive"] { tab.click(topping) }
+    (is_behind, unticks) = each((true, false), (false, false), (false, true))
+    send = if is_for_guest { "Save guest" } else { "Count me in" }
+    if is_behind {
+      tab.set_network(:late_request(1s))
+      tab.click(send)
+    }
+
+    set_toppings(olga, id, ["Cheese", "ham", "Olive"])
+    wait(3s)
+    if not is_behind {
+      expect tab.is_checked("ham")
+      if unticks { tab.click("ham") }
+      tab.click(send)
+    }
+
+    ticks: List<Topping> = if unticks { ["Olive"] } else { ["ham", "Olive"] }
+    expect club.eater_named(ann, id, if is_for_guest { "Gus" } else { "Ann" }).choice
+      == Choice { slices: 2, toppings: ticks }
   })
 }
 

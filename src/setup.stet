@@ -2,7 +2,7 @@
 import calls
 import time
 import unicode
-import ../share/menu { Menu, PizzaSize, Topping, Toppings, max_toppings }
+import ../share/menu { Menu, PizzaSize, Topping, Toppings, max_toppings, topping_key }
 import ./records { Details, Note, Title }
 
 pub data Setup {
@@ -30,9 +30,6 @@ pub fn Setup.check_date(self, now: Moment) {
     fail calls.invalid("That date has already passed.", field: "date")
   }
 }
-
-// Names that differ only in case or spacing have the same key, and mean the same topping.
-pub fn topping_key(name: Str) -> Text { unicode.name_key(unicode.words(name).join(" ")) }
 
 // Trims the names, and drops any that's blank or repeats an earlier one.
 fn tidy(typed: [Text]) -> Toppings {
