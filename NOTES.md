@@ -63,7 +63,8 @@
   last line is "Please number the boxes."
 - A topping can leave an open order's menu unless it's all that someone would eat. The organizer is told who.
 - Names that differ only in case or spacing are one topping. Once someone in an order has ticked it,
-  an edit that respells it is refused.
+  an edit that respells it is refused. A tick in a last answer, or in a form that hasn't been sent,
+  takes the menu's spelling.
 - An order can't be given a date that's over in every time zone. A date never closes an order by itself.
 - Calling off an open order deletes it and its answers. A closed order is kept for good.
 - People can change their own name, and every order then shows the new one, even a closed one.

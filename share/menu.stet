@@ -49,11 +49,13 @@ pub spec fn Choice.is_as_given(self, given: Choice, menu: Menu) -> Bool {
   }
 }
 
-// Keeps just the ticks that are on the menu, in its order. Returns none if that leaves nothing.
+// Keeps just the ticks that are on the menu, in its order and its spelling. Returns none if that
+// leaves nothing.
 pub fn Choice.limited_to(self, menu: Menu) -> Choice? {
   claim (result is not none) == @accepts_some_of(menu)
   claim if result is some(kept) { kept.is_as_given(self, menu) }
 
-  toppings = try Ticks.of(menu.toppings.filter(topping => @toppings.has(topping)))
+  ticked = @toppings.map(tick => topping_key(tick))
+  toppings = try Ticks.of(menu.toppings.filter(topping => ticked.has(topping_key(topping))))
   Choice { slices: @slices, toppings }
 }

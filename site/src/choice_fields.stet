@@ -1,10 +1,22 @@
 // The fields in which someone says how many slices they want, and what they'd eat.
 import editing { Draft }
 import icons { Icon }
-import ../../share/menu { Menu, SliceCount, Ticks, max_slices }
+import ../../share/menu { Menu, SliceCount, Ticks, max_slices, topping_key }
 import ./topping_art { ToppingIcon }
 
 pub view ToppingTicks(edit ticks: Draft<Ticks>, menu: Menu) {
+  // A tick still counts if its topping is respelled, so its box has to stay ticked.
+  task follow_spellings {
+    restart on menu.toppings
+
+    ticked = @ticks.value() else return
+    respelled = ticked.map(tick => {
+      menu.toppings.first_where(topping => topping_key(topping) == topping_key(tick)) else tick
+    })
+
+    if respelled != ticked { @ticks.set(respelled) }
+  }
+
   <fieldset class="ticks" name="toppings">
     <legend>"Tick every topping that would do"</legend>
     for topping in menu.toppings {
