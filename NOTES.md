@@ -1,10 +1,7 @@
 # Notes
 
 ## Open questions
-- **Should spare slices still be taken or put back once the bill is in?** The ticket allows that on any
-  closed order, and has a latecomer pay like anyone else. After the bill, that would change the shares,
-  even of people who have paid, and rule 12 forbids it. So both are refused then, with a message.
-  Allowing them means either giving up rule 12, or letting those slices go unpaid.
+There are none.
 
 ## Rules that always hold
 1. You get exactly as many slices as you asked for. Taking a spare slice counts as asking for it.
@@ -53,7 +50,8 @@
 - An order's screen draws its first 60 boxes, and has a button for the rest.
 - "Who eats what" and Payments have a search box if they have over 10 people, or while it has text in it.
 - An answer is saved with just its ticks that are on the menu at the time, and is refused if none are.
-- The form offers a member's last answer, if it's to one of the 20 newest orders. Nothing is ordered
+- A member's last answer is their answer to the most recently started order that they've answered,
+  whenever they sent it. The form offers it, if it's to one of the 20 newest orders. Nothing is ordered
   until they send it. Taking spare slices isn't an answer.
 - An organizer's unsent order or bill, and the lines that they've ticked on a ticket, are kept in their browser.
   Slices and ticks that a member hasn't sent may be lost at a reload.
@@ -78,7 +76,8 @@
   since the screen was drawn matters.
 - A latecomer has up to 24 slices, and is one of the order's 200 people until they've put all of them back.
 - Their slices show like anyone else's, but they have no ticks to show. The pizzeria's ticket stays the same.
-- Once the order has a bill, even one of 0.00, no slice can be taken or put back.
+- Once the order has a bill, even one of 0.00, no slice can be taken or put back. So a share still
+  changes only when the bill does.
 - A disabled latecomer keeps their slices, and pays for them.
 
 ### Bills

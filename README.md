@@ -11,7 +11,7 @@ Open http://127.0.0.1:8081, sign in with those, and start an order. That needs N
 - A latecomer takes spare slices on a closed order's screen, and can put them back, until the bill is entered.
 - An organizer enters the bill on a closed order's screen, and records cash on its Payments tab. The first screen lists the orders that aren't settled.
 - Buttons move as people pay and slices go. For **one second** after a button that records cash or moves a slice has taken another button's place, a press on it does nothing, and says so. Scrolling or resizing the window yourself doesn't count as a move.
-- NOTES.md has the rules, who may do what, and one open question. REVIEWS.md has what reviews have found.
+- NOTES.md has the rules, and who may do what. REVIEWS.md has what reviews have found.
 
 ## What's proved and what's tested
 

@@ -147,6 +147,17 @@ test "last time's answer isn't offered if this menu has none of it" {
   })
 }
 
+test "last time's answer is the one to the newest order, whenever it was sent" {
+  play(() => {
+    (olga, ann) = (organizer(), member("Ann"))
+    (first, second) = (start_order(olga), start_order(olga))
+    ask(ann, second, 2, ["Ham"])
+    ask(ann, first, 5, ["Olive"])
+    expect ann.send(Server.orders.one(start_order(olga))).usual
+      == Choice { slices: 2, toppings: ["Ham"] }
+  })
+}
+
 test "last time's ticks are offered as the new menu spells them" with test_tabs {
   play(() => {
     (olga, cy) = (organizer(), member("Cy"))
