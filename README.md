@@ -19,7 +19,7 @@ The numbers are those of the rules in NOTES.md. The proofs are about what the se
 
 | Rule | What's proved | Where that stops |
 |-|-|-|
-| 1, 2. You get exactly the slices that you asked for, with toppings that you ticked | An order's boxes, open or closed, hold just what the saved answers ask for, and the spare slices that latecomers took. The page's list of where your slices are agrees with the boxes, and so do the ticket's counts and box numbers | |
+| 1, 2. You get exactly the slices that you asked for, with toppings that you ticked | An order's boxes, open or closed, hold just what the saved answers ask for, and the spare slices that latecomers took. The page's list of where your slices are agrees with the boxes, and so do the ticket's counts and box numbers | The text that's copied from the ticket is only tested |
 | 3. Each half gets the topping that covers the most slices still wanted | That's true of an open order, and of the pizzas that closing saves. No half has a spare slice while someone who'd eat it still needs one, and someone eats from every pizza | Ties, who is served first and which halves share a box are only tested, against a plain planner. The rule doesn't always give the fewest pizzas |
 | 4. Every slice is one person's or is shown as spare | Each half's taken and spare slices add up to half a pizza. The order's totals and the page's list of spare slices agree with the boxes | The first screen's cards, which copy those totals, are only tested |
 | 5. A closed order's pizzas, menu and answers never change | No call changes them. Closing saves the kinds of pizza, box by box, that the organizer's call listed | |
@@ -39,8 +39,8 @@ The numbers are those of the rules in NOTES.md. The proofs are about what the se
 | 19. Only a button that says so gives money back | A typed amount is only saved as a refund if the call asks for one. A call that names neither kind is a payment, and is refused while money is due | That Enter names neither, and that each button names its own, is only tested |
 | 20. No list hides people behind an unseen search | Nothing | It's only tested |
 | A latecomer's tap does what it says | A latecomer is a member with no answer of their own in a closed order. Until it has a bill, they can take a slice just when that box has that topping to spare, within 24 slices each and 200 people. They can put one back just when they hold it. Each tap moves that one slice, and changes nothing else | |
-| Cash isn't recorded from a screen that's behind | A payment or refund is refused if the member's share or entries have changed since the version that the call names, even if they've changed back. Otherwise an organizer's payment is accepted, and so is a refund that's due | An open screen catches up by itself, and then it's the page that has to stop the next press. That's only tested, and REVIEWS.md has a case where it fails. Nothing stops two organizers from recording the same cash in turn |
-| A valid answer is accepted | A member's answer to an open order, for themselves or a guest, is accepted if it ticks something on the menu, there's room, and their form isn't behind. It's saved with its slices and just its ticks that are on the menu, and no other answer changes. They can withdraw it while the order is open, if their screen isn't behind | That an organizer can remove someone else's is only tested |
+| Cash isn't recorded from a screen that's behind | A payment or refund is refused if the member's share or entries have changed since the version that the call names, even if they've changed back. Otherwise a payment that an organizer chooses is accepted, and so is a refund that's due | An open screen catches up by itself, and then it's the page that has to stop the next press. That's only tested. Nothing stops two organizers from recording the same cash in turn |
+| A valid answer is accepted | A member's answer to an open order, for themselves or a guest, is accepted if it ticks something on the menu, there's room, and their form isn't behind. It's saved with its slices and just its ticks that are on the menu, as the menu spells them, and no other answer changes. They can withdraw it while the order is open, if their screen isn't behind | That an organizer can remove someone else's is only tested. So is which spellings are one topping, and that the form offers all of a last answer |
 
 The proofs about an order's boxes need the saved data to be valid: each answer fits its menu, each closed order's pizzas serve its answers, and its latecomers hold only slices that were spare. Every call is proved to keep it so. The server also checks that as it starts, and won't start on bad data.
 

@@ -1,5 +1,7 @@
 # Reviews
 
+Each review says what was true at its commit. Since then, bugs 1 and 3 to 6 have been fixed. The owner has settled bug 2, and the bill's freezing of the spare slices, as they were built.
+
 ## 2027-01-08, at 8c2004b
 
 ### What was tried
