@@ -2,80 +2,21 @@
 """Has latecomers rush for the spare slices of the largest orders, on the built server."""
 import collections
 import concurrent.futures
-import contextlib
-import json
-import os
-import re
-import subprocess
 import time
-import timeit
 import urllib.error
-import urllib.request
-import uuid
-from decimal import Decimal
 
-URL = os.environ["URL"]
-ADMIN, PASSWORD = "admin@example.com", "a-long-test-password"
-MENU = [f"{number:040}" for number in range(20)]
+from built_server import MENU, admin, bring, close_order, enter_bill, invite, server, start_order
+
 LATECOMERS = 12
-
-
-class Browser:
-    def __init__(self):
-        self.opener = urllib.request.build_opener(
-            urllib.request.ProxyHandler({}), urllib.request.HTTPCookieProcessor()
-        )
-
-    def call(self, path, **arguments):
-        headers = {"Content-Type": "application/json", "Idempotency-Key": str(uuid.uuid4()), "Origin": URL}
-        request = urllib.request.Request(f"{URL}/_calls/{path}", json.dumps(arguments).encode(), headers)
-        return json.load(self.opener.open(request, timeout=30), parse_float=Decimal)
-
-    def seconds_for(self, path, **arguments):
-        """Gives the quickest of several tries, since the machine may be busy."""
-        return min(timeit.repeat(lambda: self.call(path, **arguments), number=1, repeat=9))
-
-
-def wait_for(attempt):
-    for _ in range(600):
-        with contextlib.suppress(OSError, IndexError):
-            return attempt()
-        time.sleep(0.05)
-    raise SystemExit("The server took too long.")
-
-
-@contextlib.contextmanager
-def server():
-    settings = {"ADMIN_EMAIL": ADMIN, "ADMIN_PASSWORD": PASSWORD, "SMTP": "log"}
-    with open("server.log", "w") as log:
-        process = subprocess.Popen([os.environ["PROGRAM"]], env=os.environ | settings, stdout=log, stderr=log)
-    try:
-        wait_for(lambda: admin.opener.open(f"{URL}/healthz", timeout=5))
-        admin.call("account/sign_in", email=ADMIN, password=PASSWORD)
-        yield
-    finally:
-        process.kill()
-        process.wait()
-
-
-def invite(number):
-    member, email = Browser(), f"member{number}@example.com"
-    admin.call("people/invite", name=f"{number:0100}", email=email, role="member")
-    code = wait_for(lambda: re.findall(r"/reset#([\w.-]+)", open("server.log").read())[number])
-    member.call("reset/set_password", code=code, password=PASSWORD)
-    member.call("account/sign_in", email=email, password=PASSWORD)
-    return member
 
 
 def closed_order(slices_per_pizza, appetites):
     """Each appetite is a guest's slices. The guests take the toppings in turn."""
-    setup = {"title": "Club night", "date": "2999-01-01", "toppings": MENU, "slices_per_pizza": slices_per_pizza}
-    order_id = admin.call("organizing/start", typed=setup)
+    order_id = start_order(MENU, slices_per_pizza)
     for n, slices in enumerate(appetites):
-        guest = {"name": "Gus", "choice": {"slices": slices, "toppings": [MENU[n % 20]]}}
-        admin.call("answers/add_guest", order_id=order_id, guest=guest)
+        bring(admin, order_id, "Gus", slices, [MENU[n % 20]])
 
-    admin.call("closing/close", seen=admin.call("orders/one", id=order_id)["summary"])
+    close_order(order_id)
     return admin.call("orders/one", id=order_id)
 
 
@@ -114,7 +55,6 @@ def check_served(at_closing, won):
     assert max(len(spots) for spots in won) <= 24
 
 
-admin = Browser()
 with server():
     members = [invite(number) for number in range(LATECOMERS)]
 
@@ -134,8 +74,7 @@ with server():
         assert admin.call("orders/one", id=order["id"]) == order
 
     won = rush(orders[0])
-    bill = {"pizzas": 99999.99, "extras": 99999.99, "how_to_pay": ""}
-    admin.call("bills/set", order_id=orders[0]["id"], change={"was": None, "now": bill})
+    enter_bill(orders[0]["id"], 99999.99, 99999.99)
     for member, spots in zip(members, won):
         mine = member.call("bills/one", order_id=orders[0]["id"]).get("mine")
         assert (mine["slices"], mine["people"]) == (len(spots), 1) if spots else mine is None
