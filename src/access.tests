@@ -7,7 +7,7 @@ import ../share/money { EntryKind }
 import ./account { joined, signed_in }
 import ./club {
   ask, billed_night, bring, give_seconds, call_off, close_order, eater_named, first_choice, member,
-  payer_named, put_back, removal, set_bill, set_toppings, start_order, take_slice,
+  payer_named, put_back, removal, set_bill, set_toppings, settle, start_order, take_slice,
 }
 import ./main { play }
 import ./people { invited }
@@ -182,7 +182,7 @@ fn set_up_users(name: Str) -> Customer {
   ask(leaver, order_id, 2, ["Ham"])
   answer_with_a_guest(user, order_id, "guest-{name}")
   set_bill(clerk, closed_id, 9.00, 1.00)
-  clerk.send(Server.payments.settle(Seen.of(payer_named(clerk, closed_id, name).standing)))
+  settle(clerk, closed_id, name)
   set_bill(clerk, closed_id, 1.00, 1.00)  // so that there's something to refund
   Customer {
     people: [user],

@@ -8,9 +8,6 @@ import ./club {
 }
 import ./main { play }
 import ./orders
-import ./organizing
-import ./setup { Setup }
-import ./state { game_night }
 
 with scenarios
 
@@ -141,7 +138,7 @@ test "last time's answer is offered, but doesn't count until it's sent" with tes
 test "last time's answer isn't offered if this menu has none of it" {
   play(() => {
     night = busy_night()
-    id = night.olga.send(Server.organizing.start(Setup(game_night(["Olive", "Corn"]))))
+    id = start_order(night.olga, ["Olive", "Corn"])
     expect night.ann.send(Server.orders.one(id)).usual is none
     expect night.bo.send(Server.orders.one(id)).usual == Choice { slices: 3, toppings: ["Olive"] }
   })
@@ -164,7 +161,7 @@ test "last time's ticks are offered as the new menu spells them" with test_tabs 
     ask(cy, start_order(olga), 2, ["Ham", "Olive"])
     (toppings, ticks): (List<Topping>, List<Topping>) =
       each((["ham", "Olive"], ["ham", "Olive"]), (["HAM", "Cheese"], ["HAM"]))
-    id = olga.send(Server.organizing.start(Setup(game_night(toppings))))
+    id = start_order(olga, toppings)
     tab = cy.open_tab("/orders/{id}")
     expect tab.value("Slices") == "2" and toppings.filter(it => tab.is_checked(it)) == ticks
     tab.click("Count me in")

@@ -2,7 +2,8 @@ import test_tabs { css }
 import server/scenarios { becomes_true, wait }
 import ./account { joined }
 import ./club {
-  Night, ask, billed_night, busy_night, close_order, member, organizer, set_bill, start_order,
+  Night, ask, billed_night, busy_night, close_order, closed_night, member, organizer, set_bill,
+  start_order,
 }
 import ./main { play }
 
@@ -85,8 +86,7 @@ test "a form that hasn't seen the bill can't replace it" {
 
 test "an amount is from 0.00 to 99,999.99 with two decimals, and how to pay fits 200 characters" {
   play(() => {
-    night = busy_night()
-    close_order(night.olga, night.id)
+    night = closed_night()
     (pizzas, extras, length, is_valid) = each(
       ("99999.99", "0", 200, true),
       ("0", "99999.99", 0, true),

@@ -3,7 +3,8 @@ import test_tabs { css }
 import server/scenarios { becomes_true, kill, start, wait }
 import ./answers
 import ./club {
-  ask, bring, busy_night, close_order, eater_named, first_choice, member, organizer, start_order,
+  ask, bring, busy_night, close_order, closed_night, eater_named, first_choice, member, organizer,
+  start_order,
 }
 import ./main { play }
 
@@ -115,8 +116,7 @@ test "a member whose change arrives too late is told so, and keeps their slices"
 
 test "someone who missed the order is pointed to the spare slices" with test_tabs {
   play(() => {
-    night = busy_night()
-    close_order(night.olga, night.id)
+    night = closed_night()
     tab = member("Di").open_tab(night.path())
     expect tab.is_visible("You aren't in this order") and not tab.is_visible("Count me in")
     expect tab.texts(css(".my-slices .portions li > span")) == ["Box 1 2 × Ham", "Box 2 4 × Olive"]

@@ -1,12 +1,12 @@
 // The people and the order that most scenes begin with.
 import calls { Edit, ExportCall, Seen }
 import server/scenarios { TestClient }
-import ../share/menu { Choice, Topping }
+import ../share/menu { Choice, PizzaSize, Topping }
 import ../share/money { Amount, Cash, EntryKind, Money }
 import ./access { Eater }
 import ./people { invited }
 import ./setup { Setup }
-import ./state { game_night }
+import ./state { game_night, usual_toppings }
 import ./organizing
 import ./answers { Guest }
 import ./orders
@@ -19,8 +19,14 @@ import ./records { Bill }
 pub fn member(name: Str) -> TestClient { invited(name).0 }
 pub fn organizer(name: Str = "Olga") -> TestClient { invited(name, :organizer).0 }
 
-// Starts an order for eight-slice pizzas with cheese, ham or olive, and returns its id.
-pub fn start_order(by: TestClient) -> Text { by.send(Server.organizing.start(Setup(game_night()))) }
+// Returns the new order's id.
+pub fn start_order(
+  by: TestClient,
+  toppings: List<Topping> = usual_toppings,
+  slices_per_pizza: PizzaSize = 8,
+) -> Text {
+  by.send(Server.organizing.start(Setup { ..Setup(game_night(toppings)), slices_per_pizza }))
+}
 
 // The call that someone's page makes if it hasn't seen an answer from them.
 pub fn first_choice(order_id: Str, slices: Int, toppings: List<Topping>) -> ExportCall<Choice?> {
@@ -81,12 +87,27 @@ pub fn busy_night() -> Night {
 
 pub fn Night.path(self) -> Text { "/orders/{@id}" }
 
+// The same night, closed.
+pub fn closed_night() -> Night {
+  night = busy_night()
+  close_order(night.olga, night.id)
+  night
+}
+
 pub fn take_slice(who: TestClient, order_id: Str, box_number: Int, topping: Str) {
   who.send(Server.latecomers.take_slice(order_id, box_number, topping))
 }
 
 pub fn put_back(who: TestClient, order_id: Str, box_number: Int, topping: Str) {
   who.send(Server.latecomers.put_back(order_id, box_number, topping))
+}
+
+// Dee takes one ham and two olive from `closed_night`, which leaves one ham and two olive spare.
+pub fn dee_comes_late(night: Night) -> TestClient {
+  dee = member("Dee")
+  take_slice(dee, night.id, 1, "Ham")
+  for _ in 0..2 { take_slice(dee, night.id, 2, "Olive") }
+  dee
 }
 
 // Enters or corrects a bill.
@@ -97,8 +118,7 @@ pub fn set_bill(by: TestClient, id: Str, pizzas: Amount, extras: Amount, how_to_
 
 // The same night, closed and with a bill. Ann's share is 17.00, Bo's 11.00 and Cy's 8.00.
 pub fn billed_night() -> Night {
-  night = busy_night()
-  close_order(night.olga, night.id)
+  night = closed_night()
   set_bill(night.olga, night.id, 30.00, 6.00)
   night
 }
@@ -129,11 +149,16 @@ pub fn payer_named(by: TestClient, id: Str, name: Str) -> Payer {
   payers.first_where(payer => payer.name == name) else panic("{name} has no share")
 }
 
+// Records all that someone owes or is due, in one tap.
+pub fn settle(by: TestClient, id: Str, name: Str) {
+  by.send(Server.payments.settle(Seen.of(payer_named(by, id, name).standing)))
+}
+
 pub fn Night.seen(self, name: Str) -> Seen<Standing> {
   Seen.of(payer_named(@olga, @id, name).standing)
 }
 
-pub fn Night.settle(self, name: Str) { @olga.send(Server.payments.settle(@seen(name))) }
+pub fn Night.settle(self, name: Str) { settle(@olga, @id, name) }
 
 pub fn Night.record(self, name: Str, kind: EntryKind, amount: Cash) {
   @olga.send(Server.payments.record(@seen(name), kind, amount))

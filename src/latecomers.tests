@@ -1,19 +1,18 @@
 import tasks
 import test_tabs { BrowserTab, css }
-import server/scenarios { TestClient, anonymous, becomes_true, kill, start, wait }
+import server/scenarios { anonymous, becomes_true, kill, start, wait }
 import ../share/boxes { Side }
 import ./account { joined }
 import ./bills
 import ./club {
-  Night, ask, bring, busy_night, close_order, member, organizer, set_bill, start_order,
+  Night, ask, bring, close_order, closed_night, dee_comes_late, member, organizer, set_bill,
+  start_order,
 }
 import ./main { play }
 import ./orders { OrderPage }
-import ./organizing
 import ./overview
 import ./payments
-import ./setup { Setup }
-import ./state { game_night }
+import ./state { usual_toppings }
 
 with scenarios
 
@@ -21,21 +20,6 @@ const run_out = "That box has no spare slice of that topping left."
 const not_yours = "You have no such slice to put back."
 const in_time = "You answered in time, so your slices stay as they were ordered."
 const billed = "The bill has been split, so slices can't be taken or put back any more."
-
-// Box 1 is a whole ham with 2 slices spare, and box 2 is a whole olive with 4.
-fn closed_night() -> Night {
-  night = busy_night()
-  close_order(night.olga, night.id)
-  night
-}
-
-// Dee takes one ham and two olive.
-fn dee_comes_late(night: Night) -> TestClient {
-  dee = member("Dee")
-  club.take_slice(dee, night.id, 1, "Ham")
-  for _ in 0..2 { club.take_slice(dee, night.id, 2, "Olive") }
-  dee
-}
 
 fn as_seen(night: Night) -> OrderPage { night.ann.send(Server.orders.one(night.id)) }
 
@@ -126,9 +110,8 @@ test "spare slices leave alone the answer that the next order is filled in from"
 test "a latecomer can have 24 slices, whatever their guests have" {
   play(() => {
     (olga, dee) = (organizer(), member("Dee"))
-    setup = Setup { ..Setup(game_night()), slices_per_pizza: 24 }
-    id = olga.send(Server.organizing.start(setup))
-    for topping in setup.toppings { bring(dee, id, "Gus", 1, [topping]) }
+    id = start_order(olga, slices_per_pizza: 24)
+    for topping in usual_toppings { bring(dee, id, "Gus", 1, [topping]) }
     close_order(olga, id)
     for _ in 0..23 { club.take_slice(dee, id, 2, "Olive") }
     club.take_slice(dee, id, 1, "Ham")

@@ -4,7 +4,7 @@ import test_tabs { BrowserTab, css }
 import server/scenarios
 import ./account
 import ./club {
-  ask, billed_night, bring, busy_night, close_order, member, organizer, payer_named, set_bill,
+  ask, billed_night, bring, close_order, closed_night, member, organizer, payer_named, set_bill,
   start_order,
 }
 import ./main { play }
@@ -59,8 +59,7 @@ test "a member's buttons are in sight beside the bill, on a tablet or a laptop" 
 test "a latecomer's buttons are large enough for a thumb, and stay put after the first tap" {
   set_time_limit(2m)
   play(() => {
-    night = busy_night()
-    close_order(night.olga, night.id)
+    night = closed_night()
     tab = member("Dee").open_tab(night.path())
     tab.resize(360, 740)
     before = tab.bounding_box("Take one Olive from box 2")
@@ -76,8 +75,7 @@ test "a latecomer's buttons are large enough for a thumb, and stay put after the
 test "a double tap for a topping's last slice takes nothing else" {
   set_time_limit(2m)
   play(() => {
-    night = busy_night()
-    close_order(night.olga, night.id)
+    night = closed_night()
     club.take_slice(night.olga, night.id, 1, "Ham")
     tab = member("Dee").open_tab(night.path())
     tab.resize(390, 800)

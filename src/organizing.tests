@@ -128,7 +128,7 @@ test "however a ticked topping is spelled in an edit, the menu has it once and i
   play(() => {
     olga = organizer()
     for ticked in spellings {
-      id = olga.send(Server.organizing.start(Setup(game_night([ticked, "Ham"]))))
+      id = start_order(olga, [ticked, "Ham"])
       ask(olga, id, 1, [ticked, "Ham"])
       for other in spellings {
         // It's replaced, listed twice, taken off, put back, and spelled as it first was.
@@ -157,8 +157,8 @@ test "however two menus spell a topping, a last answer's tick carries over, and 
     olga = organizer()
     for ticked in spellings {
       for other in spellings {
-        ask(olga, olga.send(Server.organizing.start(Setup(game_night([ticked])))), 3, [ticked])
-        id = olga.send(Server.organizing.start(Setup(game_night(["Hot jalapeno", other]))))
+        ask(olga, start_order(olga, [ticked]), 3, [ticked])
+        id = start_order(olga, ["Hot jalapeno", other])
         expect olga.send(Server.orders.one(id)).usual == Choice { slices: 3, toppings: [other] }
       }
     }

@@ -2,7 +2,7 @@ import tasks
 import test_tabs { BrowserTab, css }
 import server/scenarios { becomes_true, kill, start, wait }
 import ./club {
-  Night, ask, billed_night, busy_night, close_order, member, organizer, payer_named, removal,
+  Night, ask, billed_night, close_order, closed_night, member, organizer, payer_named, removal,
   set_bill, start_order,
 }
 import ./main { play }
@@ -24,8 +24,7 @@ fn totals(night: Night) -> (Money, Money) {
 
 test "payments and refunds outlast a corrected bill and a restart, and leave the boxes alone" {
   play(() => {
-    night = busy_night()
-    close_order(night.olga, night.id)
+    night = closed_night()
     at_closing = night.olga.send(Server.orders.one(night.id))
     set_bill(night.olga, night.id, 30.00, 6.00)
     expect totals(night) == (36.00, 0.00)
@@ -132,9 +131,8 @@ test "a late removal can't take away a newer entry" {
 
 test "nothing is recorded without a bill, a share, an amount or an organizer" {
   play(() => {
-    night = busy_night()
+    night = closed_night()
     (id, olga, ann) = (night.id, night.olga, night.ann)
-    close_order(olga, id)
     guess = Standing { order_id: id, member_id: id_of(olga, "Ann"), revision: 0, owed: 0 }
     expect olga.send(Server.payments.record(Seen.of(guess), :payment, 1.00)) fails e
       and e.message == "This order has no bill yet."
@@ -182,15 +180,15 @@ test "a typed payment is from 0.01 to 99,999.99, with two decimals" {
 test "one tap settles the largest share, and hands all of it back" {
   play(() => {
     olga = organizer()
-    night = Night { id: start_order(olga), olga, ann: olga, bo: olga, cy: olga }
-    ask(olga, night.id, 1, ["Ham"])
-    close_order(olga, night.id)
+    id = start_order(olga)
+    ask(olga, id, 1, ["Ham"])
+    close_order(olga, id)
     for amount in [Money(99_999.99), Money(0)] {
-      set_bill(olga, night.id, amount, amount)
-      night.settle("Olga")
+      set_bill(olga, id, amount, amount)
+      club.settle(olga, id, "Olga")
     }
 
-    statement = payer_named(olga, night.id, "Olga").statement
+    statement = payer_named(olga, id, "Olga").statement
     expect statement.entries.map(it => (it.kind, it.amount))
       == [(:payment, 199_999.98), (:refund, 199_999.98)]
     expect statement.owed == 0

@@ -1,19 +1,16 @@
 // A press never counts on a button that has only just taken another's place. These need Chromium.
 import calls { Edit }
 import test_tabs { BoundingBox, BrowserTab, css, role }
-import server/scenarios { TestClient, becomes_true, wait }
+import server/scenarios { TestClient, wait }
 import ../share/menu { Topping }
 import ./account
 import ./club {
-  Night, ask, billed_night, bring, busy_night, close_order, member, organizer, put_back, removal,
-  set_bill, start_order, take_slice,
+  ask, billed_night, bring, close_order, closed_night, dee_comes_late, member, organizer, put_back,
+  removal, set_bill, start_order, take_slice,
 }
 import ./main { play }
 import ./orders { OrderPage }
-import ./organizing
 import ./payments { Collection }
-import ./setup { Setup }
-import ./state { game_night }
 
 with scenarios, test_tabs
 
@@ -95,21 +92,13 @@ test "tapping Collect again on a slow network doesn't mark the next member as pa
 const take_ham = "Take one Ham from box 1"
 const take_olive = "Take one Olive from box 2"
 
-// Dee holds one ham and two olive, which leaves one ham and two olive spare.
-fn dee_comes_late() -> (Night, TestClient) {
-  (night, dee) = (busy_night(), member("Dee"))
-  close_order(night.olga, night.id)
-  take_slice(dee, night.id, 1, "Ham")
-  for _ in 0..2 { take_slice(dee, night.id, 2, "Olive") }
-  (night, dee)
-}
-
 fn held(tab: BrowserTab) -> List<Text> { tab.texts(css(".my-slices ul:last-child li > span")) }
 
 test "a click for the ham that someone has just taken doesn't take an olive" {
   set_time_limit(2m)
   play(() => {
-    (night, dee) = dee_comes_late()
+    night = closed_night()
+    dee = dee_comes_late(night)
     (tab, eve) = (dee.open_tab(night.path()), member("Eve"))
     hams = tab.bounding_box(take_ham)
     take_slice(eve, night.id, 1, "Ham")
@@ -126,7 +115,8 @@ test "a click for the ham that someone has just taken doesn't take an olive" {
 test "tapping again for the last ham on a slow network doesn't take an olive too" {
   set_time_limit(2m)
   play(() => {
-    (night, dee) = dee_comes_late()
+    night = closed_night()
+    dee = dee_comes_late(night)
     tab = dee.open_tab(night.path())
     tab.resize(390, 800)
     wait(2s)
@@ -161,8 +151,8 @@ fn in_others_places(tab: BrowserTab, before: [Button]) -> List<Button> {
   })
 }
 
-fn saved(night: Night) -> (OrderPage, Collection) {
-  (night.olga.send(Server.orders.one(night.id)), night.olga.send(Server.payments.list(night.id)))
+fn saved(olga: TestClient, id: Str) -> (OrderPage, Collection) {
+  (olga.send(Server.orders.one(id)), olga.send(Server.payments.list(id)))
 }
 
 type Hand = mouse | finger | keyboard
@@ -178,7 +168,8 @@ fn press_with(hand: Hand, tab: BrowserTab, button: Button) {
 // Each button that the change puts in another's place saves nothing for a second, and says so.
 // After that it works, though one for a member whose share has changed is stopped once more.
 fn check_presses(
-  night: Night,
+  olga: TestClient,
+  order_id: Str,
   tab: BrowserTab,
   hand: Hand,
   change: fn(),
@@ -195,12 +186,12 @@ fn check_presses(
   usurpers = in_others_places(tab, before)
   expect not usurpers.is_empty()
 
-  as_it_was = saved(night)
+  as_it_was = saved(olga, order_id)
   for pause in [50ms, 750ms] {
     wait(pause)
     for button in usurpers {
       press_with(hand, tab, button)
-      expect saved(night) == as_it_was
+      expect saved(olga, order_id) == as_it_was
       expect says_nothing_was_done(tab)
     }
   }
@@ -208,12 +199,12 @@ fn check_presses(
   wait(300ms)
   if is_same_member {
     press_with(hand, tab, usurpers[0])
-    expect saved(night) == as_it_was and tab.has_text(role(:alert), "this has changed")
+    expect saved(olga, order_id) == as_it_was and tab.has_text(role(:alert), "this has changed")
     wait(1s)
   }
 
   press_with(hand, tab, usurpers[0])
-  expect saved(night) != as_it_was
+  expect saved(olga, order_id) != as_it_was
 }
 
 fn rename(who: TestClient, from: Str, to: Str) {
@@ -235,7 +226,7 @@ test "whatever moves a Collect or a Hand back to another's place, it waits a sec
     if change is :entry_is_removed { night.settle("Ann") }
     tab = night.olga.open_tab("{night.path()}?show=payments")
     tab.resize(320, 1400)
-    check_presses(night, tab, each(Hand.all), () => match change {
+    check_presses(night.olga, night.id, tab, each(Hand.all), () => match change {
       :another_is_settled => night.settle("Ann")
       :entry_is_removed => night.olga.send(removal(night.olga, night.id, "Ann"))
       :member_is_renamed => rename(night.ann, "Ann", "Zoe")
@@ -254,11 +245,12 @@ type SliceChange =
 test "whatever moves a Take one or a Put one back to another's place, it waits a second" {
   set_time_limit(5m)
   play(() => {
-    ((night, dee), eve, change) = (dee_comes_late(), member("Eve"), each(SliceChange.all))
+    night = closed_night()
+    (dee, eve, change) = (dee_comes_late(night), member("Eve"), each(SliceChange.all))
     if change is :topping_comes_back { take_slice(eve, night.id, 1, "Ham") }
     tab = dee.open_tab(night.path())
     tab.resize(390, 1400)
-    check_presses(night, tab, each(Hand.all), () => match change {
+    check_presses(night.olga, night.id, tab, each(Hand.all), () => match change {
       :topping_runs_out => take_slice(eve, night.id, 1, "Ham")
       :topping_comes_back => put_back(eve, night.id, 1, "Ham")
       :own_last_one_is_taken => tab.tap(take_ham)
@@ -275,7 +267,8 @@ test "a Hand back waits a second when it replaces the same member's Collect" {
     for name in ["Bo", "Cy"] { night.settle(name) }
     tab = night.olga.open_tab("{night.path()}?show=payments")
     check_presses(
-      night,
+      night.olga,
+      night.id,
       tab,
       each(Hand.all),
       () => night.record("Ann", :payment, 5.00),
@@ -288,12 +281,12 @@ test "a Collect waits a second when a search brings it to another's place" {
   set_time_limit(2m)
   play(() => {
     olga = organizer()
-    night = Night { id: start_order(olga), olga, ann: olga, bo: olga, cy: olga }
-    for n in 10..=20 { ask(member("m{n}"), night.id, 1, ["Ham"]) }
-    close_order(olga, night.id)
-    set_bill(olga, night.id, 22.00, 0.00)
-    tab = olga.open_tab("{night.path()}?show=payments")
-    check_presses(night, tab, :mouse, () => tab.type("Find someone", "m15@"))
+    id = start_order(olga)
+    for n in 10..=20 { ask(member("m{n}"), id, 1, ["Ham"]) }
+    close_order(olga, id)
+    set_bill(olga, id, 22.00, 0.00)
+    tab = olga.open_tab("/orders/{id}?show=payments")
+    check_presses(olga, id, tab, :mouse, () => tab.type("Find someone", "m15@"))
   })
 }
 
@@ -309,7 +302,7 @@ test "a Collect waits a second when a slow dialog closes over it" {
     tab.click("Entries: bo@example.com")
     tab.type("Amount", "1")
     tab.set_network(:late_request(800ms))
-    check_presses(night, tab, :finger, () => tab.tap("Record a payment"))
+    check_presses(night.olga, night.id, tab, :finger, () => tab.tap("Record a payment"))
   })
 }
 
@@ -322,7 +315,13 @@ test "Record a refund waits a second when it takes the place of Record a payment
     tab.resize(320, 700)
     tab.click("Entries: ann@example.com")
     tab.type("Amount", "2.00")
-    check_presses(night, tab, each(Hand.all), () => set_bill(night.olga, night.id, 20.00, 6.00))
+    check_presses(
+      night.olga,
+      night.id,
+      tab,
+      each(Hand.all),
+      () => set_bill(night.olga, night.id, 20.00, 6.00),
+    )
   })
 }
 
@@ -330,12 +329,11 @@ test "a Take one waits a second when the order closes on someone who is answerin
   set_time_limit(2m)
   play(() => {
     (olga, toppings) = (organizer(), List.filled_by(8, n => Topping("Topping {n}")))
-    id = olga.send(Server.organizing.start(Setup(game_night(toppings))))
-    night = Night { id, olga, ann: olga, bo: olga, cy: olga }
+    id = start_order(olga, toppings)
     for topping in toppings { bring(olga, id, "Gus", 1, [topping]) }
-    tab = member("Dee").open_tab(night.path())
+    tab = member("Dee").open_tab("/orders/{id}")
     tab.resize(390, 1400)
-    check_presses(night, tab, :finger, () => close_order(olga, id))
+    check_presses(olga, id, tab, :finger, () => close_order(olga, id))
   })
 }
 
@@ -343,12 +341,13 @@ test "a Take one waits a second when the order closes on someone who is answerin
 test "a Take one waits a second when the foot of the page pulls it to another's place" {
   set_time_limit(2m)
   play(() => {
-    (night, dee) = dee_comes_late()
+    night = closed_night()
+    dee = dee_comes_late(night)
     tab = dee.open_tab("{night.path()}?show=ticket")
     tab.resize(390, 700)
     tab.scroll_by(css("h1"), 0.0, 2000.0)
     hams = tab.bounding_box(take_ham)
-    check_presses(night, tab, :mouse, () => put_back(dee, night.id, 1, "Ham"))
+    check_presses(night.olga, night.id, tab, :mouse, () => put_back(dee, night.id, 1, "Ham"))
     expect tab.bounding_box(take_ham).y > hams.y
   })
 }
@@ -389,7 +388,8 @@ test "a button that's above a change, or that has been scrolled to, works at onc
 test "a second tap on the same Take one is a slip within half a second, and counts after that" {
   set_time_limit(2m)
   play(() => {
-    (night, dee) = dee_comes_late()
+    night = closed_night()
+    dee = dee_comes_late(night)
     tab = dee.open_tab(night.path())
     (pause, olives) = each((100ms, 3), (600ms, 4))
     tab.tap(take_olive)

@@ -1,7 +1,7 @@
 // What an organizer has entered is still there when they come back to it.
 import test_tabs { BrowserTab, css }
 import server/scenarios
-import ./club { ask, busy_night, close_order, organizer, start_order }
+import ./club { ask, busy_night, close_order, closed_night, organizer, start_order }
 import ./main { play }
 import ./organizing
 
@@ -79,8 +79,7 @@ test "an order's form forgets what was typed at Never mind" {
 
 test "a bill that's being typed outlasts a reload, but not Cancel" {
   play(() => {
-    night = busy_night()
-    close_order(night.olga, night.id)
+    night = closed_night()
     tab = night.olga.open_tab(night.path())
     tab.click("Enter the bill")
     tab.type("Pizzas", "30")

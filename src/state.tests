@@ -7,7 +7,9 @@ import ./halves { Half }
 import ./pizzas { Pizza, WhichHalf }
 import ./records { Details, Entry }
 
-pub fn game_night(toppings: List<Topping> = ["Cheese", "Ham", "Olive"]) -> Details {
+pub const usual_toppings: List<Topping> = ["Cheese", "Ham", "Olive"]
+
+pub fn game_night(toppings: List<Topping> = usual_toppings) -> Details {
   date = time.Date.parse("2027-03-05") else panic("that's a date")
   Details { title: "Game night", date, menu: Menu { toppings } }
 }
