@@ -1,4 +1,5 @@
-// The page can still be used with the longest names that are allowed. These tests need Chromium.
+// Each screen fits its window and keeps its buttons within reach, even with the longest names that
+// are allowed. These tests need Chromium.
 import calls { Edit, Seen }
 import test_tabs { BrowserTab, css }
 import server/scenarios
@@ -28,20 +29,6 @@ test "a guest's long name leaves their buttons on a phone's screen" {
   })
 }
 
-// The next member's button moves up to where the first tap was.
-test "a double tap on a phone collects from one member" {
-  set_time_limit(2m)
-  play(() => {
-    night = billed_night()
-    tab = night.olga.open_tab("{night.path()}?show=payments")
-    tab.resize(390, 800)
-    button = tab.bounding_box("Collect 17.00: ann@example.com")
-    expect button.x + button.width <= 390.0 and button.y + button.height <= 700.0
-    tab.double_click("Collect 17.00: ann@example.com")
-    expect night.owed() == [0.00, 11.00, 8.00]
-  })
-}
-
 test "a member's buttons are in sight beside the bill, on a tablet or a laptop" {
   set_time_limit(2m)
   play(() => {
@@ -68,19 +55,6 @@ test "a latecomer's buttons are large enough for a thumb, and stay put after the
     for button in [before, tab.bounding_box("Put one back: Olive, box 2")] {
       expect button.height >= 44.0 and button.width >= 44.0 and button.x + button.width <= 360.0
     }
-  })
-}
-
-// The olive's button moves up to where the first tap was.
-test "a double tap for a topping's last slice takes nothing else" {
-  set_time_limit(2m)
-  play(() => {
-    night = closed_night()
-    club.take_slice(night.olga, night.id, 1, "Ham")
-    tab = member("Dee").open_tab(night.path())
-    tab.resize(390, 800)
-    tab.double_click("Take one Ham from box 1")
-    expect tab.texts(css(".share.mine")) == ["Dee 1"]
   })
 }
 

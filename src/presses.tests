@@ -89,6 +89,20 @@ test "tapping Collect again on a slow network doesn't mark the next member as pa
   })
 }
 
+// The next member's button moves up to where the first tap was.
+test "a double tap on a phone collects from one member" {
+  set_time_limit(2m)
+  play(() => {
+    night = billed_night()
+    tab = night.olga.open_tab("{night.path()}?show=payments")
+    tab.resize(390, 800)
+    button = tab.bounding_box(collect_from_ann)
+    expect button.x + button.width <= 390.0 and button.y + button.height <= 700.0
+    tab.double_click(collect_from_ann)
+    expect night.owed() == [0.00, 11.00, 8.00]
+  })
+}
+
 const take_ham = "Take one Ham from box 1"
 const take_olive = "Take one Olive from box 2"
 
@@ -127,6 +141,19 @@ test "tapping again for the last ham on a slow network doesn't take an olive too
     wait(50ms)
     press(tab, hams, :finger)
     expect held(tab) == ["Box 1 2 × Ham", "Box 2 2 × Olive"] and says_nothing_was_done(tab)
+  })
+}
+
+// The olive's button moves up to where the first tap was.
+test "a double tap for a topping's last slice takes nothing else" {
+  set_time_limit(2m)
+  play(() => {
+    night = closed_night()
+    take_slice(night.olga, night.id, 1, "Ham")
+    tab = member("Dee").open_tab(night.path())
+    tab.resize(390, 800)
+    tab.double_click(take_ham)
+    expect tab.texts(css(".share.mine")) == ["Dee 1"]
   })
 }
 
