@@ -155,6 +155,17 @@ test "last time's answer is the one to the newest order, whenever it was sent" {
   })
 }
 
+test "last time's answer is only offered if it's to one of the 20 newest orders" {
+  play(() => {
+    (olga, dee) = (organizer(), member("Dee"))
+    ask(dee, start_order(olga), 4, ["Olive"])
+    for _ in 0..18 { _ = start_order(olga) }
+    expect dee.send(Server.orders.one(start_order(olga))).usual
+      == Choice { slices: 4, toppings: ["Olive"] }
+    expect dee.send(Server.orders.one(start_order(olga))).usual is none
+  })
+}
+
 test "last time's ticks are offered as the new menu spells them" with test_tabs {
   play(() => {
     (olga, cy) = (organizer(), member("Cy"))
@@ -191,6 +202,20 @@ test "a member brings a guest, changes their answer, and takes them out" with te
     tab.click("Remove Gus")
     tab.click("Take them out")
     expect tab.texts(css(".stats dd")) == ["2", "3", "10", "6"]
+  })
+}
+
+test "a guest stays when an organizer takes their host's own answer out" {
+  play(() => {
+    night = busy_night()
+    (id, olga, bo) = (night.id, night.olga, night.bo)
+    bring(bo, id, "Gus", 2, ["Olive"])
+    olga.send(Server.answers.remove(id, Seen.of(eater_named(olga, id, "Bo"))))
+    gus = eater_named(bo, id, "Gus")
+    expect gus.host == "Bo" and gus.is_mine
+    summary = olga.send(Server.orders.one(id)).summary
+    expect summary.pizzas == ["Whole Ham", "Whole Olive"]
+    expect (summary.people, summary.slices, summary.spare) == (3, 9, 7)
   })
 }
 

@@ -2,8 +2,8 @@ import test_tabs { css }
 import server/scenarios { becomes_true, wait }
 import ./account { joined }
 import ./club {
-  Night, ask, billed_night, busy_night, close_order, closed_night, member, organizer, set_bill,
-  start_order,
+  Night, ask, billed_night, busy_night, close_order, closed_night, member, organizer, rename,
+  set_bill, start_order,
 }
 import ./main { play }
 
@@ -38,7 +38,7 @@ test "the older account pays the odd cent, whoever answered first and whatever t
     close_order(olga, night.id)
     set_bill(olga, night.id, 10.00, 0.00)
     expect night.shares() == [3.34, 3.33, 3.33]
-    _ = ann.send(Server.account.rename(Edit<Text>.of("Ann", "Zoe")))
+    rename(ann, "Ann", "Zoe")
     expect night.shares() == [3.34, 3.33, 3.33]
     set_bill(olga, night.id, 10.01, 0.00)
     expect night.shares() == [3.34, 3.34, 3.33]

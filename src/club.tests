@@ -4,6 +4,7 @@ import server/scenarios { TestClient }
 import ../share/menu { Choice, PizzaSize, Topping }
 import ../share/money { Amount, Cash, EntryKind, Money }
 import ./access { Eater }
+import ./account
 import ./people { invited }
 import ./setup { Setup }
 import ./state { game_night, usual_toppings }
@@ -18,6 +19,10 @@ import ./records { Bill }
 
 pub fn member(name: Str) -> TestClient { invited(name).0 }
 pub fn organizer(name: Str = "Olga") -> TestClient { invited(name, :organizer).0 }
+
+pub fn rename(who: TestClient, from: Str, to: Str) {
+  _ = who.send(Server.account.rename(Edit<Text>.of(from, to)))
+}
 
 // Returns the new order's id.
 pub fn start_order(

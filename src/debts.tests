@@ -1,6 +1,6 @@
 import test_tabs { css }
 import server/scenarios { becomes_true, kill, start }
-import ./club { ask, billed_night, close_order, removal, set_bill, start_order }
+import ./club { ask, billed_night, close_order, closed_night, removal, set_bill, start_order }
 import ./main { play }
 import ./people { id_of }
 
@@ -46,6 +46,22 @@ test "nothing is offset, between orders or between members" {
       == ["You owe 4.00", "You get back 4.00"]
     expect first.olga.open_tab("/").texts(css(".debts li:last-child p span"))
       == ["4.00 to collect", "4.00 to hand back"]
+  })
+}
+
+test "a bill of 0.00 leaves everyone settled, until it's corrected" {
+  play(() => {
+    night = closed_night()
+    set_bill(night.olga, night.id, 0.00, 0.00)
+    expect night.owed() == [0.00, 0.00, 0.00]
+    for who in [night.olga, night.ann, night.bo, night.cy] {
+      expect who.open_tab("/").count(css(".debts")) == 0
+    }
+
+    set_bill(night.olga, night.id, 0.00, 1.00)
+    expect night.owed() == [0.34, 0.33, 0.33]
+    expect night.olga.open_tab("/").texts(css(".debts p span"))
+      == ["1.00 to collect", "0.00 to hand back"]
   })
 }
 

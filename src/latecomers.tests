@@ -12,6 +12,7 @@ import ./main { play }
 import ./orders { OrderPage }
 import ./overview
 import ./payments
+import ./people { id_of }
 import ./state { usual_toppings }
 
 with scenarios
@@ -184,6 +185,20 @@ test "a latecomer pays for their slices and as one person, unless they've put th
     expect eve.send(Server.bills.one(night.id)).mine is none
     night.settle("Dee")
     expect night.olga.send(Server.payments.list(night.id)).totals.to_collect == 24.50
+  })
+}
+
+test "a disabled latecomer keeps their slices, and pays for them" {
+  play(() => {
+    (night, dee) = (closed_night(), member("Dee"))
+    for _ in 0..2 { club.take_slice(dee, night.id, 2, "Olive") }
+    night.olga.send(Server.people.set_disabled(id_of(night.olga, "Dee"), true))
+    set_bill(night.olga, night.id, 24.00, 4.00)
+    expect halves(night)[2..] == ["Cy Cy Bo Bo", "Dee Dee"]
+    expect night.owed() == [11.00, 7.00, 5.00]
+    expect club.payer_named(night.olga, night.id, "Dee").statement.owed == 5.00
+    night.settle("Dee")
+    expect night.olga.send(Server.payments.list(night.id)).totals.to_collect == 23.00
   })
 }
 

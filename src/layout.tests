@@ -1,12 +1,11 @@
 // Each screen fits its window and keeps its buttons within reach, even with the longest names that
 // are allowed. These tests need Chromium.
-import calls { Edit, Seen }
+import calls { Seen }
 import test_tabs { BrowserTab, css }
 import server/scenarios
-import ./account
 import ./club {
-  ask, billed_night, bring, close_order, closed_night, member, organizer, payer_named, set_bill,
-  start_order,
+  ask, billed_night, bring, close_order, closed_night, member, organizer, payer_named, rename,
+  set_bill, start_order,
 }
 import ./main { play }
 import ./organizing
@@ -70,9 +69,7 @@ test "every screen fits a phone when each text is as long as it can be" {
   play(() => {
     (olga, left, right) = (organizer(), "W".repeat(40), "M".repeat(40))
     ann = member("Ann")
-    for (who, name) in [(olga, "Olga"), (ann, "Ann")] {
-      _ = who.send(Server.account.rename(Edit<Text>.of(name, "W".repeat(100))))
-    }
+    for (who, name) in [(olga, "Olga"), (ann, "Ann")] { rename(who, name, "W".repeat(100)) }
 
     id = olga.send(Server.organizing.start(Setup {
       ..Setup(game_night([left, right])),

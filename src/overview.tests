@@ -1,7 +1,7 @@
 import test_tabs { css }
 import server/scenarios
 import ./account { joined }
-import ./club { ask, bring, busy_night, close_order, organizer }
+import ./club { ask, bring, busy_night, close_order, member, organizer, start_order }
 import ./main { play }
 import ./organizing
 import ./setup { Setup }
@@ -46,6 +46,25 @@ test "closed orders come in pages, and never push an open one off the screen" wi
     expect tab.texts(css(".closed h3")) == [8, 7, 6, 5, 4, 3].map(day => "March {day}")
     tab.click("Older orders")
     expect tab.texts(css(".closed h3")) == ["March 2"] and not tab.is_visible("Older orders")
+  })
+}
+
+test "closed orders are listed by when they were started, and not when they closed" with test_tabs {
+  play(() => {
+    (olga, ann) = (organizer(), member("Ann"))
+    party = olga.send(Server.organizing.start(Setup { ..Setup(game_night()), title: "Party" }))
+    ask(ann, party, 5, ["Ham"])
+    for _ in 0..6 {
+      id = start_order(olga)
+      ask(olga, id, 1, ["Ham"])
+      close_order(olga, id)
+    }
+
+    close_order(olga, party)
+    tab = ann.open_tab("/")
+    expect tab.texts(css(".night h3")) == List.filled(6, Text("Game night"))
+    tab.click("Older orders")
+    expect tab.texts(css(".night h3")) == ["Party"]
   })
 }
 

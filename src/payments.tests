@@ -3,10 +3,9 @@ import test_tabs { BrowserTab, css }
 import server/scenarios { becomes_true, kill, start, wait }
 import ./club {
   Night, ask, billed_night, close_order, closed_night, member, organizer, payer_named, removal,
-  set_bill, start_order,
+  rename, set_bill, start_order,
 }
 import ./main { play }
-import ./account
 import ./orders
 import ./people { id_of }
 
@@ -114,6 +113,32 @@ test "a payment is saved once, even if the server crashes or its disk fails" {
     _ = simulate(() => same_call.post_call(payment))
     same_call.send(payment)
     expect night.owed() == [17.00, 6.00, 8.00]
+  })
+}
+
+test "removing a payment leaves the refund that followed it" {
+  play(() => {
+    night = billed_night()
+    night.record("Ann", :payment, 20.00)
+    night.settle("Ann")
+    night.olga.send(removal(night.olga, night.id, "Ann"))
+    expect night.statements()[0].entries.map(it => (it.kind, it.amount)) == [(:refund, 3.00)]
+    expect night.owed() == [20.00, 11.00, 8.00] and totals(night) == (39.00, 0.00)
+  })
+}
+
+test "new names show on a closed order and its entries, and change no balance" {
+  play(() => {
+    night = billed_night()
+    night.settle("Ann")
+    rename(night.olga, "Olga", "Olivia")
+    rename(night.ann, "Ann", "Zoe")
+    order = night.bo.send(Server.orders.one(night.id))
+    expect order.organizer == "Olivia" and order.closed?.by == "Olivia"
+    expect (order.boxes[0].left.taken + order.boxes[0].right.taken).count(it => it.name == "Zoe")
+      == 5
+    expect payer_named(night.olga, night.id, "Zoe").statement.entries.map(it => it.by) == ["Olivia"]
+    expect night.owed() == [0.00, 11.00, 8.00]
   })
 }
 
@@ -286,7 +311,7 @@ test "rows tell like names apart, a disabled member keeps theirs, and members ge
     with test_tabs {
   play(() => {
     night = billed_night()
-    _ = night.cy.send(Server.account.rename(calls.Edit<Text>.of("Cy", "Bo")))
+    rename(night.cy, "Cy", "Bo")
     night.olga.send(Server.people.set_disabled(id_of(night.olga, "Cy"), true))
     tab = open_payments(night.olga, night)
     expect tab.texts(css("td:has(strong) small"))

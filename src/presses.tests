@@ -1,12 +1,10 @@
 // A press never counts on a button that has only just taken another's place. These need Chromium.
-import calls { Edit }
 import test_tabs { BoundingBox, BrowserTab, css, role }
 import server/scenarios { TestClient, wait }
 import ../share/menu { Topping }
-import ./account
 import ./club {
   ask, billed_night, bring, close_order, closed_night, dee_comes_late, member, organizer, put_back,
-  removal, set_bill, start_order, take_slice,
+  removal, rename, set_bill, start_order, take_slice,
 }
 import ./main { play }
 import ./orders { OrderPage }
@@ -232,10 +230,6 @@ fn check_presses(
 
   press_with(hand, tab, usurpers[0])
   expect saved(olga, order_id) != as_it_was
-}
-
-fn rename(who: TestClient, from: Str, to: Str) {
-  _ = who.send(Server.account.rename(Edit<Text>.of(from, to)))
 }
 
 type CashChange =
