@@ -45,9 +45,9 @@ pub fn PizzaBox.parts(self) -> List<Side> {
 }
 
 // Each person who eats from this side, and how many slices they have.
-pub fn Side.shares(self) -> List<(Slice, Int)> {
+pub fn Side.slices_by_eater(self) -> List<(Slice, Int)> {
   claim every (slice, count) in result { count == @taken.count(it => it == slice) }
-  claim result.all_distinct(share => share.0)
+  claim result.all_distinct(tally => tally.0)
   claim result.sum(((_, count)) => count) == @taken.size
 
   var counts = Map<Slice, Int>()

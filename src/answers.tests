@@ -197,7 +197,7 @@ test "a member brings a guest, changes their answer, and takes them out" with te
     tab.click("Change Gus")
     tab.click("One slice fewer")
     tab.click("Save guest")
-    expect tab.texts(css(".share.mine")) == ["Ann 5", "Gus 1"]
+    expect tab.texts(css(".tally.mine")) == ["Ann 5", "Gus 1"]
 
     tab.click("Remove Gus")
     tab.click("Take them out")

@@ -1,5 +1,6 @@
 // A closed order's bill, and what a member reads of their own share.
 import calls { Edit }
+import json { Json }
 import server/backend { Tx, User }
 import server/private_rows { Private }
 import ../share/money { EntryKind, Money }
@@ -16,7 +17,10 @@ pub data EntryLine { key number: Int, kind: EntryKind, amount: Money, by: Text, 
 // Where one member stands on one bill. `owed` is below zero if they get money back.
 pub data Statement { slices: Int, people: Int, share: Money, entries: List<EntryLine>, owed: Money }
 
-pub data BillPage { bill: Bill?, mine: Statement?, may_organize: Bool }
+pub data BillPage { bill: Bill?, mine: Statement?, is_organizer: Bool }
+
+// It's sent under its first name, so that a tab from before a deploy can still read it.
+pub BillPage is Json { is_organizer as "may_organize" }
 
 export query one(user: User, db: State, order_id: Text) -> BillPage {
   claim succeeds == (user.role > Role.waiting.rank())
@@ -35,7 +39,7 @@ export query one(user: User, db: State, order_id: Text) -> BillPage {
   BillPage {
     bill: access.bill(db, viewer, order_id),
     mine: access.share(db, viewer, order_id, viewer.id).map(share => statement(db, share)),
-    may_organize: viewer.is_organizer,
+    is_organizer: viewer.is_organizer,
   }
 }
 

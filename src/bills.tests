@@ -71,7 +71,7 @@ test "only an organizer enters a bill, and only on a closed order" {
     close_order(night.olga, night.id)
     expect night.ann.send(first_bill(night.id)) fails e and e.kind is :forbidden
     expect night.ann.send(Server.bills.one(night.id))
-      == BillPage { bill: none, mine: none, may_organize: false }
+      == BillPage { bill: none, mine: none, is_organizer: false }
   })
 }
 
@@ -98,6 +98,13 @@ test "an amount is from 0.00 to 99,999.99 with two decimals, and how to pay fits
     body = "\{\"order_id\":\"{night.id}\",\"change\":\{\"was\":null,\"now\":{bill}}}"
     expect night.olga.post("/_calls/bills/set", body).status() == if is_valid { 200 } else { 400 }
     expect (night.olga.send(Server.bills.one(night.id)).bill is not none) == is_valid
+  })
+}
+
+test "a bill's page is sent under the names that an older tab reads" {
+  play(() => {
+    night = closed_night()
+    expect night.olga.post_call(Server.bills.one(night.id)).body.contains(`"may_organize":true`)
   })
 }
 

@@ -47,12 +47,12 @@ test "a member can't close an order, and nobody can close an empty one" with tes
 test "if answers race with the closing, just those that were accepted get slices" {
   play(() => {
     night = busy_night()
-    latecomers = [member("Di"), member("Ed")]
+    answerers = [member("Di"), member("Ed")]
     simulate(only: [], () => {
       closing = Server.closing.close(Seen.of(night.olga.send(Server.orders.one(night.id)).summary))
       accepted = tasks.map_index(3, i => {
         if i == 1 { return night.olga.post_call(closing).status() == 200 }
-        latecomers[i / 2].post_call(first_choice(night.id, 1, ["Cheese"])).status() == 200
+        answerers[i / 2].post_call(first_choice(night.id, 1, ["Cheese"])).status() == 200
       })
 
       order = night.olga.send(Server.orders.one(night.id))

@@ -336,7 +336,7 @@ test "slices that a latecomer taps for show like anyone else's, but not on the t
     expect dee.count(css(".night .slice.mine")) == 3 and dee.count(css(".night .slice.spare")) == 3
 
     wait(2s)
-    expect ann.texts(css(".shares")) == ["Ann 5 Bo 1 Dee 1 Spare 1", "Cy 2 Bo 2 Dee 2 Spare 2"]
+    expect ann.texts(css(".tallies")) == ["Ann 5 Bo 1 Dee 1 Spare 1", "Cy 2 Bo 2 Dee 2 Spare 2"]
     expect ann.texts(css(".stats dd")) == ["2", "4", "13", "3"]
     expect panel(ann) == ["Find your 5 slices", "Box 1 5 × Ham"]
     expect ann.count(css(".my-slices button")) == 0
@@ -362,7 +362,7 @@ test "a latecomer puts slices back one at a time, and is then out of the order" 
     wait(2s)  // The olive's button has taken the ham's place.
     tab.click("Put one back: Olive, box 2")
     expect panel(tab) == ["You aren't in this order", "Box 1 2 × Ham", "Box 2 4 × Olive"]
-    expect tab.texts(css(".shares")) == ["Ann 5 Bo 1 Spare 2", "Cy 2 Bo 2 Spare 4"]
+    expect tab.texts(css(".tallies")) == ["Ann 5 Bo 1 Spare 2", "Cy 2 Bo 2 Spare 4"]
   })
 }
 

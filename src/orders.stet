@@ -27,8 +27,8 @@ pub data OrderPage {
   eaters: List<Eater>,
   boxes: List<PizzaBox>,
   usual: Choice?,
-  may_organize: Bool,
-  has_missed: Bool,  // It has closed with no answer of the viewer's own.
+  may_organize: Bool,  // The viewer is an organizer, and the order is still open.
+  has_missed: Bool,    // It has closed with no answer of the viewer's own.
 }
 
 export query one(user: User, db: State, id: Text) -> OrderPage {
@@ -57,7 +57,7 @@ pub inline fn page(db: State, viewer: Viewer, id: Str) -> OrderPage {
     eaters.sum(eater => eater.slices)
       == packed.sum(box => box.left.taken.size + box.right.taken.size)
   } by {
-    shares_add_up(packed, eaters)
+    counts_agree_over_boxes(packed, eaters)
   }
 
   OrderPage {

@@ -32,13 +32,13 @@ test "the boxes show who eats from them, and follow other people's answers"
     tab = night.bo.open_tab(night.path())
     expect tab.texts(css(".stats dd")) == ["2", "3", "10", "6"]
     expect tab.texts(css(".box h3")) == ["Box 1 Whole Ham", "Box 2 Whole Olive"]
-    expect tab.texts(css(".shares")) == ["Ann 5 Bo 1 Spare 2", "Cy 2 Bo 2 Spare 4"]
-    expect tab.texts(css(".share.mine")) == ["Bo 1", "Bo 2"]
+    expect tab.texts(css(".tallies")) == ["Ann 5 Bo 1 Spare 2", "Cy 2 Bo 2 Spare 4"]
+    expect tab.texts(css(".tally.mine")) == ["Bo 1", "Bo 2"]
 
     ask(night.olga, night.id, 1, ["Cheese"])
     expect becomes_true(5s, () => tab.texts(css(".stats dd")) == ["2", "4", "11", "5"])
     expect tab.texts(css(".box h3")) == ["Box 1 Whole Ham", "Box 2 Half Olive, half Cheese"]
-    expect tab.texts(css(".shares"))[1..] == ["Olive Cy 2 Bo 2", "Cheese Olga 1 Spare 3"]
+    expect tab.texts(css(".tallies"))[1..] == ["Olive Cy 2 Bo 2", "Cheese Olga 1 Spare 3"]
   })
 }
 

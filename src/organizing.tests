@@ -84,7 +84,7 @@ test "the pizzas follow a change of size, even after the order's date" with test
     tab.click("Edit")
     tab.type("Slices in a pizza", "12")
     tab.click("Save")
-    expect tab.texts(css(".shares")) == ["Ham Ann 5 Bo 1", "Olive Cy 2 Bo 2 Spare 2"]
+    expect tab.texts(css(".tallies")) == ["Ham Ann 5 Bo 1", "Olive Cy 2 Bo 2 Spare 2"]
   })
 }
 

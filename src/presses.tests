@@ -151,7 +151,7 @@ test "a double tap for a topping's last slice takes nothing else" {
     tab = member("Dee").open_tab(night.path())
     tab.resize(390, 800)
     tab.double_click(take_ham)
-    expect tab.texts(css(".share.mine")) == ["Dee 1"]
+    expect tab.texts(css(".tally.mine")) == ["Dee 1"]
   })
 }
 

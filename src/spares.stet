@@ -40,7 +40,7 @@ pub fn taken_from(pizzas: [Pizza], late: [LateSlice], box_number: Int, half: Whi
     + late.count(slice => slice.box_number == box_number and slice.half == half)
 }
 
-// The slice is from a box that exists, and its half isn't shared out further than it goes.
+// The slice is from a box that exists, and its half has no more eaters than slices.
 pub fn LateSlice.fits(self, pizzas: [Pizza], late: [LateSlice], half_size: Int) -> Bool {
   1 <= @box_number <= pizzas.size and taken_from(pizzas, late, @box_number, @half) <= half_size
 }

@@ -7,17 +7,18 @@ import ./records { Bill }
 // A member and their guests, as far as they eat.
 pub data Party { member_id: Text, slices: Int, people: Int } where slices >= 1 and people >= 1
 
-// Groups the answers, each of which is a member's id and some slices. A latecomer counts as one.
+// Groups the eaters, who either answered or came late. Each has the id of the member who pays for
+// them, and their slices.
 // `oldest_first` has the id of every account, and the parties come in that order.
-pub fn into_parties(answers: [(Text, Int)], oldest_first: [Text]) -> List<Party> {
-  claim are_parties_of(result, answers)
+pub fn into_parties(eaters: [(Text, Int)], oldest_first: [Text]) -> List<Party> {
+  claim are_parties_of(result, eaters)
 
   var by_member = Map<Text, Party>()
-  for at, (member_id, slices) in answers {
+  for at, (member_id, slices) in eaters {
     invariant every id, party in by_member { party.member_id == id }
     invariant every id: Text {
-      (by_member.get(id)?.slices else 0) == slices_of(id, answers[..at])
-        and (by_member.get(id)?.people else 0) == answers[..at].count(it => it.0 == id)
+      (by_member.get(id)?.slices else 0) == slices_of(id, eaters[..at])
+        and (by_member.get(id)?.people else 0) == eaters[..at].count(it => it.0 == id)
     }
 
     so_far = by_member.get(member_id)
@@ -68,20 +69,20 @@ pub fn shares(bill: Bill, parties: [Party]) -> List<Money> {
   amounts
 }
 
-// Each member who gave an answer has one party, with all of their slices and people.
-pub spec fn are_parties_of(parties: [Party], answers: [(Text, Int)]) -> Bool {
+// Each member who pays for an eater has one party, with all of their slices and people.
+pub spec fn are_parties_of(parties: [Party], eaters: [(Text, Int)]) -> Bool {
   parties.all_distinct(party => party.member_id)
     and every party in parties {
-      party.slices == slices_of(party.member_id, answers)
-        and party.people == answers.count(it => it.0 == party.member_id)
+      party.slices == slices_of(party.member_id, eaters)
+        and party.people == eaters.count(it => it.0 == party.member_id)
     }
-    and every answer in answers {
-      any party in parties { party.member_id == answer.0 }
+    and every eater in eaters {
+      any party in parties { party.member_id == eater.0 }
     }
 }
 
-spec fn slices_of(member_id: Str, answers: [(Text, Int)]) -> Int {
-  answers.sum(it => if it.0 == member_id { it.1 } else { 0 })
+spec fn slices_of(member_id: Str, eaters: [(Text, Int)]) -> Int {
+  eaters.sum(it => if it.0 == member_id { it.1 } else { 0 })
 }
 
 // The exact share is pizzas × their slices ÷ all slices + extras × their people ÷ all people. Both

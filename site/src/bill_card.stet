@@ -10,7 +10,7 @@ import ./money_parts { EntryList, coverage }
 pub view BillCard(order_id: Text, billing: BillPage) {
   var is_editing = false
 
-  if billing.bill is not none or billing.may_organize {
+  if billing.bill is not none or billing.is_organizer {
     <div class="card stack bill" tabindex="-1">
       <h2>"The bill"</h2>
       if billing.bill is some(bill) {
@@ -19,7 +19,7 @@ pub view BillCard(order_id: Text, billing: BillPage) {
       } else {
         <p class="muted">"Enter what it came to, and each member will see their share."</p>
       }
-      if billing.may_organize {
+      if billing.is_organizer {
         <div class="row">
           if billing.bill is not none {
             <a class="button" href="/orders/{order_id}?show=payments">"Who has paid"</a>

@@ -22,8 +22,8 @@
 .box-number { position: absolute; inset-block-start: 0.5rem; inset-inline-start: 0.5rem }
 .box h3 { margin: 0; font-size: 1.0625rem; line-height: 1.4 }
 
-.shares { display: flex; flex-wrap: wrap; gap: 0.25rem; margin: 0; font-size: 0.8125rem }
-.shares strong { display: flex; flex-basis: 100%; align-items: center; gap: 0.375rem }
-.share { padding: 0.0625rem 0.5rem; border-radius: 0.75rem; background: var(--card) }
-.share.mine { background: var(--mine); color: #fff }
-.share.spare { outline: 1px dashed var(--muted-foreground); outline-offset: -1px; background: none }
+.tallies { display: flex; flex-wrap: wrap; gap: 0.25rem; margin: 0; font-size: 0.8125rem }
+.tallies strong { display: flex; flex-basis: 100%; align-items: center; gap: 0.375rem }
+.tally { padding: 0.0625rem 0.5rem; border-radius: 0.75rem; background: var(--card) }
+.tally.mine { background: var(--mine); color: #fff }
+.tally.spare { outline: 1px dashed var(--muted-foreground); outline-offset: -1px; background: none }

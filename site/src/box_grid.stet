@@ -19,7 +19,7 @@ pub view BoxGrid(boxes: List<PizzaBox>) {
         <h3><span class="box-number">"Box {box.number}"</span>" {box.name()}"</h3>
         <PizzaPicture box={box}/>
         for part in box.parts() key part.topping {
-          <Shares side={part} names_topping={not box.is_whole()}/>
+          <Tallies side={part} names_topping={not box.is_whole()}/>
         }
       </li>
     }
@@ -35,17 +35,18 @@ pub view BoxGrid(boxes: List<PizzaBox>) {
   }
 }
 
-view Shares(side: Side, names_topping: Bool) {
-  <p class="shares">
+// Who eats how many of one topping's slices.
+view Tallies(side: Side, names_topping: Bool) {
+  <p class="tallies">
     if names_topping {
       <strong><ToppingIcon topping={side.topping}/>"{side.topping} "</strong>
     }
-    for (slice, count) in side.shares() key slice.eater_id {
-      <span class="share" class.mine={slice.is_mine}>"{slice.name} " <b>{count}</b></span>
+    for (slice, count) in side.slices_by_eater() key slice.eater_id {
+      <span class="tally" class.mine={slice.is_mine}>"{slice.name} " <b>{count}</b></span>
       " "
     }
     if side.spare > 0 {
-      <span class="share spare">"Spare " <b>{side.spare}</b></span>
+      <span class="tally spare">"Spare " <b>{side.spare}</b></span>
     }
   </p>
 }

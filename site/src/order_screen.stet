@@ -28,7 +28,7 @@ view OrderScreen(id: Text, edit show: Section = :boxes) at "/orders/{id}" in She
   // There's no ticket until the order is closed, so nobody reads out pizzas that may still change.
   live sections = Section.all
     .filter(it => it != :ticket or @order.closed is not none)
-    .filter(it => it != :payments or (@billing.may_organize and @billing.bill is not none))
+    .filter(it => it != :payments or (@billing.is_organizer and @billing.bill is not none))
   live shown = if @sections.has(@show) { @show } else { Section.boxes }
 
   task watch { watch_buttons() }
