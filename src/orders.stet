@@ -1,5 +1,5 @@
-// What members read about one order.
-part proofs/orders
+// What members read about one order. src/orders/promises.stet spells out the claims.
+part orders/promises, proofs/orders
 
 import server/backend { User }
 import ../share/boxes { PizzaBox, Side, Slice }
@@ -49,8 +49,8 @@ pub inline fn page(db: State, viewer: Viewer, id: Str) -> OrderPage {
   eaters = everyone_eating(db, viewer, id)
   served = served_pizzas(db, viewer, id)
   packed = boxed(served, details.menu, eaters)
-  prove if db.is_valid() { suit_their_eaters(packed, db, id) } by {
-    boxes_suit_their_eaters(packed, served, details.menu, db, id)
+  prove if db.is_valid() { boxes_have_accepted_toppings(packed, db, id) } by {
+    boxing_keeps_toppings(packed, served, details.menu, db, id)
   }
 
   prove if db.is_valid() {
@@ -91,11 +91,11 @@ fn everyone_eating(db: State, viewer: Viewer, id: Str) -> List<Eater> {
     }
   }
 
-  claim if db.is_valid() { name_everyone_served(result, db, id) }
+  claim if db.is_valid() { everyone_served_is_listed(result, db, id) }
 
   eaters = access.eaters(db, viewer, id) + access.latecomers(db, viewer, id)
-  prove if db.is_valid() { name_everyone_served(eaters, db, id) } by {
-    nobody_is_unnamed(eaters, db, id)
+  prove if db.is_valid() { everyone_served_is_listed(eaters, db, id) } by {
+    listing_misses_nobody(eaters, db, id)
   }
 
   eaters
@@ -104,7 +104,7 @@ fn everyone_eating(db: State, viewer: Viewer, id: Str) -> List<Eater> {
 // The order's pizzas, with the slices that latecomers have taken.
 inline fn served_pizzas(db: State, viewer: Viewer, id: Str) -> List<Pizza> {
   claim succeeds == db.orders.has(id)
-  claim if succeeds and db.is_valid() { feed_everyone(result, db, id) }
+  claim if succeeds and db.is_valid() { pizzas_hold_what_was_asked_for(result, db, id) }
   claim if succeeds and db.closings.row(id) is some(saved) {
     spares.are_handed_out(result, saved.pizzas, db.late(id))
   }
@@ -116,7 +116,10 @@ inline fn served_pizzas(db: State, viewer: Viewer, id: Str) -> List<Pizza> {
   late = access.late_slices(db, viewer, id)
   prove if db.is_valid() { late.all(slice => 1 <= slice.box_number <= ordered.size) }
   served = spares.hand_out(ordered, late)
-  prove if db.is_valid() { are_shared_out(served, db, id) } by { stay_shared_out(served, db, id) }
+  prove if db.is_valid() { all_halves_suit_their_eaters(served, db, id) } by {
+    latecomers_fit_every_half(served, db, id)
+  }
+
   served
 }
 
@@ -146,12 +149,12 @@ fn usual_choice(db: State, viewer: Viewer, menu: Menu) -> Choice? {
 }
 
 pub inline fn boxed(planned: [Pizza], menu: Menu, eaters: [Eater]) -> List<PizzaBox> {
-  claim show_pizzas(result, planned, menu)
+  claim boxes_show_pizzas(result, planned, menu)
   claim every id: Text {
     result.sum(box => box.slices_for(id)) == planned.sum(pizza => pizza.slices_for(id))
   }
 
-  claim have_names_from(result, eaters)
+  claim boxes_are_labeled_from(result, eaters)
 
   labels =
     Map.of(eaters, it => (it.id, Slice { eater_id: it.id, name: it.name, is_mine: it.is_mine }))
@@ -164,186 +167,10 @@ pub inline fn boxed(planned: [Pizza], menu: Menu, eaters: [Eater]) -> List<Pizza
 
 inline fn labeled(half: Half, menu: Menu, labels: Map<Text, Slice>) -> Side {
   proved require every id, label in labels { label.eater_id == id }
-  claim shows_half(result, half, menu)
+  claim side_shows_half(result, half, menu)
   claim every id: Text { result.slices_for(id) == half.slices_for(id) }
   claim every slice in result.taken { labels.get(slice.eater_id) == slice }
 
   taken = half.eater_ids.map(id => labels.get(id) else panic("every eater is listed"))
   Side { topping: half.topping, spare: menu.slices_per_pizza / 2 - taken.size, taken }
-}
-
-// ## What the claims mean
-
-// Everyone has exactly the slices in their saved answer, all with toppings that they ticked, or
-// else the spare ones that they took.
-spec fn OrderPage.serves_everyone(self, db: State) -> Bool {
-  every eater_id: Text {
-    @boxes.sum(box => box.slices_for(eater_id))
-      == db.slices_asked(@id, eater_id) + db.slices_taken(@id, eater_id)
-  } and suit_their_eaters(@boxes, db, @id)
-}
-
-spec fn suit_their_eaters(packed: [PizzaBox], db: State, id: Str) -> Bool {
-  opaque
-  every box in packed {
-    every side in [box.left, box.right] {
-      every slice in side.taken {
-        db.has_ticked(id, slice.eater_id, side.topping)
-          or db.has_accepted(id, slice.eater_id, side.topping)
-      }
-    }
-  }
-}
-
-// The same of the pizzas before they're boxed, and no half has more eaters than slices.
-spec fn feed_everyone(served: [Pizza], db: State, id: Str) -> Bool {
-  every eater_id: Text {
-    served.sum(pizza => pizza.slices_for(eater_id))
-      == db.slices_asked(id, eater_id) + db.slices_taken(id, eater_id)
-  } and are_shared_out(served, db, id)
-}
-
-spec fn are_shared_out(served: [Pizza], db: State, id: Str) -> Bool {
-  every pizza in served {
-    is_shared_out(pizza.left, db, id) and is_shared_out(pizza.right, db, id)
-  }
-}
-
-// Everyone on a closed order's pizzas is among the eaters, once the latecomers are added to both.
-spec fn name_everyone_served(eaters: [Eater], db: State, id: Str) -> Bool {
-  saved = db.closings.row(id) else return true
-  every served: List<Pizza> {
-    if spares.are_handed_out(served, saved.pizzas, db.late(id)) {
-      every pizza in served {
-        name_all_of(eaters, pizza.left) and name_all_of(eaters, pizza.right)
-      }
-    }
-  }
-}
-
-spec fn name_all_of(eaters: [Eater], half: Half) -> Bool {
-  every eater_id in half.eater_ids {
-    any eater in eaters { eater.id == eater_id }
-  }
-}
-
-spec fn is_shared_out(half: Half, db: State, id: Str) -> Bool {
-  db.orders.row(id) is some(order)
-    and half.eater_ids.size <= order.details.menu.slices_per_pizza / 2
-    and every eater_id in half.eater_ids {
-      db.has_ticked(id, eater_id, half.topping) or db.has_accepted(id, eater_id, half.topping)
-    }
-}
-
-// Each slice is someone's or spare, and the totals count it once.
-spec fn OrderPage.counts_every_slice(self) -> Bool {
-  size = @details.menu.slices_per_pizza
-  every box in @boxes {
-    every side in [box.left, box.right] {
-      side.spare >= 0 and side.taken.size + side.spare == size / 2
-    }
-  }
-    and @summary.pizzas.size == @boxes.size
-    and @summary.spare == @boxes.sum(box => box.left.spare + box.right.spare)
-    and @summary.slices == @boxes.sum(box => box.left.taken.size + box.right.taken.size)
-}
-
-// The boxes hold the pizzas that were fixed at closing, with the latecomers added, or until then,
-// what the brief's rule gives.
-spec fn OrderPage.has_its_pizzas(self, db: State) -> Bool {
-  if db.closings.row(@id) is some(saved) {
-    any served: List<Pizza> {
-      spares.are_handed_out(served, saved.pizzas, db.late(@id))
-        and show_pizzas(@boxes, served, @details.menu)
-    }
-  } else {
-    any planned: List<Pizza> {
-      access.are_planned_for(planned, db, @id) and show_pizzas(@boxes, planned, @details.menu)
-    }
-  }
-}
-
-// Everyone who has a slice is listed once, with the number that they asked for, and nobody else is.
-spec fn OrderPage.lists_its_eaters(self, db: State) -> Bool {
-  have_names_from(@boxes, @eaters)
-    and @eaters.all_distinct(eater => eater.id)
-    and every eater in @eaters {
-      eater.slices >= 1
-        and eater.slices == db.slices_asked(@id, eater.id) + db.slices_taken(@id, eater.id)
-    }
-    and @summary.people == @eaters.size
-}
-
-spec fn OrderPage.is_true_to(self, db: State, id: Str) -> Bool {
-  @id == id
-    and @details == db.orders.row(id)?.details
-    and (@closed is none) == (db.closings.row(id) is none)
-    and @serves_everyone(db)
-    and @counts_every_slice()
-    and @has_its_pizzas(db)
-    and @lists_its_eaters(db)
-}
-
-// Each list of ticks on the page is from an answer that this member gave.
-spec fn OrderPage.has_only_ticks_of(self, user_id: Str, db: State) -> Bool {
-  every eater in @eaters {
-    if eater.choice is some(choice) {
-      db.answers.row((@id, eater.id))?.owner == user_id
-        and db.answer(@id, eater.id)?.choice == choice
-    }
-  } and if @usual is some(usual) { is_from_own_answer(usual, user_id, db, @details.menu) }
-}
-
-spec fn is_from_own_answer(usual: Choice, user_id: Str, db: State, menu: Menu) -> Bool {
-  any order_id: Text {
-    db.answers.row((order_id, user_id))?.owner == user_id
-      and db.answer(order_id, user_id) is some(answer)
-      and usual.is_as_given(answer.choice, menu)
-  }
-}
-
-// The side has the half's topping and its eaters, and shows every other slice as spare.
-spec fn shows_half(side: Side, half: Half, menu: Menu) -> Bool {
-  side.topping == half.topping
-    and side.taken.map(slice => slice.eater_id) == half.eater_ids
-    and side.taken.size + side.spare == menu.slices_per_pizza / 2
-}
-
-// There's a box for each pizza, numbered from 1.
-spec fn show_pizzas(packed: [PizzaBox], planned: [Pizza], menu: Menu) -> Bool {
-  packed.size == planned.size and every i, box in packed {
-    box.number == i + 1
-      and shows_half(box.left, planned[i].left, menu)
-      and shows_half(box.right, planned[i].right, menu)
-  }
-}
-
-spec fn have_names_from(packed: [PizzaBox], eaters: [Eater]) -> Bool {
-  every box in packed {
-    names_its_eaters(box.left, eaters) and names_its_eaters(box.right, eaters)
-  }
-}
-
-spec fn names_its_eaters(side: Side, eaters: [Eater]) -> Bool {
-  every slice in side.taken {
-    any eater in eaters {
-      eater.id == slice.eater_id and eater.name == slice.name and eater.is_mine == slice.is_mine
-    }
-  }
-}
-
-// The first screen shows every open order, so one that panicked would lock the whole club out. This
-// proves that no `panic` of ours is reached, which is why the functions that lead to one are
-// `inline`. It leaves out a total's overflow, and the store's own checks. Nothing calls it.
-pub fn can_always_be_shown(db: State, viewer: Viewer, id: Str) {
-  proved require db.is_valid()
-  claim never panics except [
-    prelude.Slice.sum,
-    boxes.PizzaBox.spare,
-    store.panic_too_many_rows,
-    store.panic_key_has_wrong_type,
-    store.panic_missing_row,
-  ]
-
-  _ = page(db, viewer, id)
 }
