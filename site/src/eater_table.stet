@@ -1,10 +1,10 @@
 // The list of who eats what.
 import extra/data_table
-import ../../share/boxes { Portion, portions_for }
+import ../../share/boxes { portions_for }
 import ../../src/access { Eater }
 import ../../src/orders { OrderPage }
 import ./find_someone { FindSomeone }
-import ./my_slices { Portions }
+import ./portions { Portions }
 import ./remove_button { RemoveButton }
 
 pub view EaterTable(order: OrderPage) {

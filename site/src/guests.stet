@@ -9,7 +9,7 @@ import ../../src/answers { Guest }
 import ../../src/orders { OrderPage }
 import ./choice_fields { SliceStepper, ToppingTicks }
 import ./layout { Field }
-import ./my_slices { Portions }
+import ./portions { Portions }
 import ./remove_button { RemoveButton }
 
 pub view MyGuests(order: OrderPage) {
