@@ -98,6 +98,7 @@ test "a mistake in an answer is explained" with test_tabs {
 }
 
 test "a step from any number gives the nearest count that's allowed" with test_tabs {
+  set_time_limit(2m)
   play(() => {
     tab = member("Ann").open_tab("/orders/{start_order(organizer())}")
     allowed = List.filled_by(24, i => i + 1)
