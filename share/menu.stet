@@ -27,11 +27,21 @@ pub type Ticks = List<Topping> where it.size >= 1, "Tick at least one topping."
 // What one person asks for.
 pub data Choice { slices: SliceCount = 2, toppings: Ticks }
 
+// ## Saved ticks
+// A saved tick is spelled as its order's menu spelled it, so the rules and the planner compare the
+// two letter for letter. `limited_to` makes that so, and `check_spellings` in src/organizing.stet
+// keeps it so.
+
+// One of the ticks is on the menu, letter for letter.
 pub fn Choice.fits(self, menu: Menu) -> Bool {
   claim result == any topping in menu.toppings { @toppings.has(topping) }
 
   @toppings.any(topping => menu.toppings.has(topping))
 }
+
+// ## Ticks that aren't saved in this order yet
+// These may be from another order, or from a form that was open while a topping was respelled. So
+// they match the menu in any spelling.
 
 // One of the ticks is for that topping, however each is spelled.
 pub spec fn Choice.accepts(self, topping: Str) -> Bool {

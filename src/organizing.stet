@@ -66,7 +66,8 @@ export mutation update(
   Setup(details)
 }
 
-// A tick names its topping letter for letter, so it wouldn't count toward another spelling.
+// Refuses to respell a topping that a saved answer has ticked, since a saved tick only counts
+// letter for letter. A tick that hasn't been sent can't stop that, and takes the new spelling.
 fn check_spellings(menu: Menu, old_menu: Menu, eaters: [Eater]) {
   ticks = eaters.filter_map(eater => eater.choice).flat_map(choice => choice.toppings)
   for topping in menu.toppings {

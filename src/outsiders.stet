@@ -1,5 +1,6 @@
-// Proves that someone who hasn't been let in can't see or touch an order, and that a refusal tells
-// a member nothing of another's ticks. Nothing calls this code.
+// Proves three things about refusals. Someone who hasn't been let in is refused every call about
+// orders and money, and a member is refused the organizers' calls about money, each in words that
+// give nothing away. Nor does a refusal tell a member of another's ticks. Nothing calls this code.
 import calls { Edit, Seen }
 import error
 import server/backend { Tx, User }
@@ -21,7 +22,7 @@ import ./roles { Role }
 import ./setup { Setup }
 import ./state { State }
 
-// Every query and mutation about orders, with its arguments. Add a case for each new one.
+// Every query and mutation about orders or money, with its arguments. Add a case for each new one.
 pub type Call =
   | list(before: Text?)
   | one(id: Text)

@@ -68,12 +68,13 @@ export mutation settle(user: User, edit db: State, edit tx: Tx, seen: Seen<Stand
       and db.share(shown.order_id, shown.member_id)?.cents_owed() == 0
   }
 
-  (organizer, owed) = (access.organizer(user), seen.value.owed)
+  organizer = access.organizer(user)
+  Standing { order_id, member_id, owed, .. } = seen.value
   share = unchanged_share(db, organizer, seen)
   if owed == 0 { fail calls.invalid("They're already settled.") }
 
   kind: EntryKind = if owed > 0 { :payment } else { :refund }
-  save(edit db, seen.value, with_entry(share, kind, owed.abs(), organizer, tx.now))
+  save(edit db, order_id, member_id, with_entry(share, kind, owed.abs(), organizer, tx.now))
 }
 
 // `kind` is none if the organizer pressed Enter, and not the button for either kind.
@@ -112,7 +113,8 @@ export mutation record(
     fail calls.invalid("A refund can't be more than the {due} that's due.", field: "amount")
   }
 
-  save(edit db, seen.value, with_entry(share, kind else :payment, amount, organizer, tx.now))
+  recorded = with_entry(share, kind else :payment, amount, organizer, tx.now)
+  save(edit db, seen.value.order_id, seen.value.member_id, recorded)
 }
 
 // An entry never changes, so its number is all that the organizer needs to have seen.
@@ -134,8 +136,7 @@ export mutation remove(user: User, edit db: State, order_id: Text, member_id: Te
   }
 
   entries = share.entries.filter(entry => entry.number != number)
-  without = Share { ..share, entries, revision: share.revision + 1 }
-  db.shares.put((order_id, member_id), Private(member_id, without))
+  save(edit db, order_id, member_id, Share { ..share, entries, revision: share.revision + 1 })
 }
 
 fn share_of(db: State, organizer: Viewer, order_id: Str, member_id: Str) -> Share {
@@ -162,8 +163,8 @@ fn with_entry(share: Share, kind: EntryKind, amount: Money, by: Viewer, at: Mome
   Share { ..share, entries: share.entries + [entry], revision: entry.number }
 }
 
-fn save(edit db: State, place: Standing, share: Share) {
-  db.shares.put((place.order_id, place.member_id), Private(place.member_id, share))
+fn save(edit db: State, order_id: Str, member_id: Str, share: Share) {
+  db.shares.put((order_id, member_id), Private(member_id, share))
 }
 
 // ## What the claims mean

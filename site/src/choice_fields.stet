@@ -5,7 +5,8 @@ import ../../share/menu { Menu, SliceCount, Ticks, max_slices, topping_key }
 import ./topping_art { ToppingIcon }
 
 pub view ToppingTicks(edit ticks: Draft<Ticks>, menu: Menu) {
-  // A tick still counts if its topping is respelled, so its box has to stay ticked.
+  // A topping can be respelled until a saved answer has ticked it. The server would still count an
+  // unsent tick in the old spelling, so its box has to stay ticked.
   task follow_spellings {
     restart on menu.toppings
 

@@ -2,7 +2,7 @@
 import calls
 import icons { Icon }
 import widgets/dialog { Dialog }
-import ../../share/money { choose_a_kind }
+import ../../share/money { Cash, EntryKind, choose_a_kind }
 import ../../src/bills { EntryLine }
 import ../../src/payments { Payer }
 import ./layout { Field }
@@ -12,6 +12,19 @@ import ./steady_button { SteadyButton }
 pub view EntriesDialog(payer: Payer, email: Text, on.close) {
   live decision = calls.deciding_on(payer.standing)
   live statement = payer.statement
+
+  // `kind` is none for Enter.
+  fn record(kind: EntryKind?, amount: Cash) {
+    await Server.payments.record(@decision.seen, kind, amount) catch refusal {
+      // If someone else's change has left money due, there are now two buttons, and Enter would be
+      // refused again for naming neither. So the first refusal already says to choose one.
+      if refusal.code == "changed_elsewhere" and @statement.owed < 0 {
+        fail calls.invalid("{refusal.message} {choose_a_kind}")
+      }
+
+      fail refusal
+    }
+  }
 
   fn remove(entry: EntryLine) {
     is_sure = await dialog.confirm(
@@ -29,15 +42,7 @@ pub view EntriesDialog(payer: Payer, email: Text, on.close) {
   <Dialog class="payer" aria-label="Payments of {payer.name}" on.close={on.close()}>
     <form
       on.submit={
-        await Server.payments.record(@decision.seen, form) catch refusal {
-          // The change may have brought a second button.
-          if refusal.code == "changed_elsewhere" and @statement.owed < 0 {
-            fail calls.invalid("{refusal.message} {choose_a_kind}")
-          }
-
-          fail refusal
-        }
-
+        await record(form)
         on.close()
       }
     >

@@ -82,6 +82,10 @@ view NameCell(row: Row) {
   <small class="detail">{row.email}</small>
 }
 
+// Two checks can stop a press, and each catches what the other can't. `SteadyButton` goes by place,
+// so it catches a press that was meant for another row, though this member hasn't changed.
+// `deciding_on` goes by the member, so it catches someone else's change to their share or entries,
+// though the button hasn't moved or the change is over a second old.
 view RowButtons(row: Row, on.open) {
   live decision = calls.deciding_on(row.payer.standing)
   live owed = row.payer.standing.owed
