@@ -21,7 +21,7 @@ expect into_parties([("ann", 3), ("bo", 1), ("ann", 2)], ["cy", "bo", "ann"]) ==
   Party { member_id: "ann", slices: 5, people: 2 },
 ]
 
-// The ticket's rule, a cent at a time.
+// The rule in NOTES.md, a cent at a time.
 fn plain_shares(pizzas: Amount, extras: Amount, appetites: [(Int, Int)]) -> List<Money> {
   (all_slices, all_people) = (appetites.sum(it => it.0), appetites.sum(it => it.1))
   var cents = List<Int>(), dropped = List<Int>()
