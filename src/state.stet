@@ -95,7 +95,7 @@ pub State is saved_state.Stored {
     }
   }
 
-  // This runs after every change too, and as a new release starts on the saved rows.
+  // This runs after every change too, and at a start if the rows were saved without it.
   fn invariants(before: State, after: State, edit checks: saved_state.Checks) {
     checks.guard_rule("every answer belongs to an order", leaves_no_stray_answer(before, after))
     checks.guard_rule("the shares add up to the bill", shares_add_up(before, after))
